@@ -1,0 +1,66 @@
+// One game, told in squares, so that it belongs to neither board.
+import ./grid { Position, Side, Square }
+
+pub type Outcome = won(Side) | drawn
+
+pub type Game {
+  pub readonly opener: Side,
+  pub readonly moves: List<Square>,
+  pub readonly position: Position,
+}
+  // The sides take turns, and each keeps what it took.
+  claim every i, square in @moves { @position.holds(side_at(@opener, i), square) }
+  // Nothing is held that wasn't taken, and nothing is taken twice.
+  claim every square: Square { @position.is_free(square) or @moves.has(square) }
+  claim every later in 0..@moves.size {
+    every earlier in 0..later { @moves[earlier] != @moves[later] }
+  }
+  // There are never two winners.
+  claim not (@position.has_won(:blue) and @position.has_won(:red))
+
+fn side_at(opener: Side, move: Int) -> Side {
+  if move % 2 == 0 { opener } else { opener.other() }
+}
+
+pub fn Game.new(opener: Side) -> Game { Game { opener, moves: [], position: Position {} } }
+
+// The side that makes a move, counting the moves from 0.
+pub fn Game.mover(self, move: Int) -> Side { side_at(@opener, move) }
+
+pub fn Game.turn(self) -> Side { @mover(@moves.size) }
+
+pub fn Game.outcome(self) -> Outcome? {
+  claim every side: Side { (result == Outcome.won(side)) == @position.has_won(side) }
+  claim if result == Outcome.drawn {
+    every square: Square { not @position.is_free(square) }
+  }
+
+  claim if result is none {
+    any square: Square { @position.is_free(square) }
+  }
+
+  if @position.has_won(:blue) { return :won(:blue) }
+  if @position.has_won(:red) { return :won(:red) }
+  if @position.owners.all(owner => owner is not none) { :drawn } else { none }
+}
+
+pub fn Game.is_over(self) -> Bool { @outcome() is not none }
+
+// Takes a square for the side whose turn it is, or returns false if that isn't allowed.
+pub fn Game.play(edit self, square: Square) -> Bool {
+  claim result == (old @position.is_free(square) and not old @is_over())
+  claim if result { @moves == old @moves + [square] and @opener == old @opener }
+  claim if not result { identical(self, old self) }
+
+  if @is_over() or not @position.is_free(square) { return false }
+  @position = @position.after(@turn(), square)
+  @moves.push(square)
+  true
+}
+
+// The position as it stood once this many moves had been made.
+pub fn Game.position_after(self, move_count: Int) -> Position {
+  var position = Position {}
+  for i, square in @moves[..move_count] { position = position.after(@mover(i), square) }
+  position
+}
