@@ -1,0 +1,88 @@
+// Makes a pair of boards from a number, and lays them out.
+import random { Rng }
+
+import ./atlas { Plan, Site }
+import ./boards { Boards, Card, Draft, Road }
+import ./geometry { Point, center, curve_through, point }
+import ./grid { Line, Square, are_in_line, lines, squares }
+import ./phrasebook { Grievance, Subject, Town }
+
+pub const last_number = 9999
+
+pub type Number = Int where 1 <= it <= last_number
+
+// Where a card lies on the table. The seats are numbered in reading order.
+pub data Place { seat: Square, at: Point, tilt: F64 }
+
+pub type Deal {
+  pub readonly number: Number,
+  pub readonly boards: Boards,
+  // The grievance that each line of the grid is disguised as.
+  pub readonly grievances: List<Grievance>,
+  // The place of each square's card.
+  pub readonly places: List<Place>,
+  pub readonly plan: Plan,
+}
+
+pub fn Deal.new(number: Number) -> Deal {
+  var rng = random.new(number)
+  subjects = rng.sample(Subject.all, 9)
+  grievances = rng.sample(Grievance.all, 8)
+  plan = atlas.plans[rng.below(atlas.plans.size)]
+
+  var cards = [Card { subject: :soup, grievances: [] }; 9]
+  var roads = [Road { subject: :soup, towns: [] }; 9]
+  for square, subject in subjects {
+    cards[square] = write_card(edit rng, square, subject, grievances)
+    roads[square] = Road {
+      subject,
+      towns: plan.routes[square].stops.map(line => grievances[line].town),
+    }
+  }
+
+  verified = boards.verify(Draft { cards, roads }) else panic("the boards aren't the same game")
+  Deal { number, boards: verified, grievances, places: scatter_cards(edit rng), plan }
+}
+
+fn write_card(edit rng: Rng, square: Square, subject: Subject, by_line: [Grievance]) -> Card {
+  var grievances = List<Grievance>()
+  for line, grievance in by_line {
+    if lines[line].has(square) { grievances.push(grievance) }
+  }
+
+  // Otherwise the cards that share a grievance would all give it in the same place.
+  rng.shuffle(edit grievances)
+  Card { subject, grievances }
+}
+
+fn scatter_cards(edit rng: Rng) -> List<Place> {
+  var seats = squares
+  while gives_a_line_away(seats) { rng.shuffle(edit seats) }
+  seats.map(seat => place_at(edit rng, seat))
+}
+
+fn gives_a_line_away(seats: [Square]) -> Bool {
+  lines.any(line => are_in_line(seats[line[0]], seats[line[1]], seats[line[2]]))
+}
+
+// The rows are staggered like bricks, so that they don't suggest a grid.
+fn place_at(edit rng: Rng, seat: Square) -> Place {
+  (column, row) = (seat % 3 - 1, seat / 3 - 1)
+  stagger = if row == 0 { 16 } else { -16 }
+  x = column * 214 + stagger + rng.between(-4, 4)
+  y = row * 222 + rng.between(-7, 7)
+  Place { seat, at: center + point(F64(x), F64(y)), tilt: F64(rng.between(-35, 35)) / 10.0 }
+}
+
+pub fn Deal.town(self, line: Line) -> Town { @grievances[line].town }
+
+fn Deal.site_of(self, town: Town) -> Site {
+  line = @grievances.find_where(grievance => grievance.town == town) else panic("no such town")
+  @plan.sites[line]
+}
+
+// This follows the towns on the verified road, so that the map shows just what was verified.
+pub fn Deal.road_path(self, square: Square) -> List<Point> {
+  stops = @boards.roads[square].towns.map(town => @site_of(town).at)
+  curve_through(stops, @plan.routes[square].bend)
+}
