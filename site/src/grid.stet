@@ -64,3 +64,8 @@ pub fn Position.has_won(self, side: Side) -> Bool {
 
   false
 }
+
+// Whether this square is free, and `side` would have won after taking it.
+pub fn Position.wins_with(self, side: Side, square: Square) -> Bool {
+  @is_free(square) and @after(side, square).has_won(side)
+}
