@@ -1,0 +1,84 @@
+// A summit is a game at a pair of boards. The person at the page is blue, and their rival is red
+// and sits at whichever board isn't showing.
+import random
+
+import ./deal { Deal }
+import ./game { Game }
+import ./grid { Side, Square }
+import ./rival { Rank }
+
+pub type Board = cards | map
+
+pub table Board.other(self) -> Board {
+  :cards => :map
+  :map   => :cards
+}
+
+pub type Summit {
+  pub readonly deal: Deal,
+  pub readonly rank: Rank,
+  pub readonly game: Game,
+  pub readonly showing: Board,
+  // For each move, the board that its maker was looking at.
+  pub readonly made_on: List<Board>,
+}
+  claim @made_on.size == @game.moves.size
+
+pub fn Summit.new(deal: Deal, rank: Rank, opener: Side, showing: Board) -> Summit {
+  Summit { deal, rank, game: Game(opener), showing, made_on: [] }
+}
+
+pub fn Summit.swap_boards(edit self) {
+  claim identical(self, Summit { ..old self, showing: old @showing.other() })
+
+  @showing = @showing.other()
+}
+
+pub fn Summit.awaits_rival(self) -> Bool { not @game.is_over() and @game.turn() == :red }
+
+// Makes the person's move, or returns false if they can't make it now.
+pub fn Summit.pick(edit self, square: Square) -> Bool {
+  claim result
+    == (old @game.turn() == :blue
+      and old @game.position.is_free(square)
+      and not old @game.is_over())
+  claim if result { @game.moves == old @game.moves + [square] } else { identical(self, old self) }
+
+  not @awaits_rival() and @play(square, @showing)
+}
+
+// Makes the rival's move, if it's their turn.
+pub fn Summit.let_rival_move(edit self) {
+  claim if old @awaits_rival() {
+    @game.moves.size == old @game.moves.size + 1
+  } else {
+    identical(self, old self)
+  }
+
+  if not @awaits_rival() { return }
+  square =
+    rival.choose(@rank, @game.position, :red, luck(@deal.number, @game.moves.size)) else return
+  _ = @play(square, @showing.other())
+}
+
+// Luck is fixed by the summit and the move, so nothing else that happens on the page can use it up.
+fn luck(number: Int, move: Int) -> Size { random.stream(number, move).below(2520) }
+
+fn Summit.play(edit self, square: Square, board: Board) -> Bool {
+  if not @game.play(square) { return false }
+  @made_on.push(board)
+  true
+}
+
+// Two summits that differ only in which boards are showing, or have shown, get the same reply.
+pub proof fn rival_ignores_the_view(one: Summit, another: Summit) {
+  require one.deal.number == another.deal.number and one.rank == another.rank
+  require identical(one.game, another.game)
+  claim identical(after_reply(one), after_reply(another))
+}
+
+fn after_reply(summit: Summit) -> Game {
+  var next = copy summit
+  next.let_rival_move()
+  next.game
+}
