@@ -1,0 +1,91 @@
+// The first board: complaint cards on a leather table.
+import icons { Icon }
+
+import ./boards { Card }
+import ./deal { Deal }
+import ./geometry { picture_size }
+import ./grid { Position, Side, Square, squares }
+import ./phrasebook { Subject }
+import ./piece { Piece }
+import ./wording
+
+table icon_of(subject: Subject) -> icons.Drawing {
+  :soup    => icons.soup
+  :anthem  => icons.music
+  :hotel   => icons.bed_double
+  :speech  => icons.megaphone
+  :railway => icons.train_front
+  :crown   => icons.crown
+  :weather => icons.cloud_rain
+  :coffee  => icons.coffee
+  :museum  => icons.landmark
+  :parrot  => icons.bird
+  :navy    => icons.sailboat
+  :cake    => icons.cake_slice
+  :garden  => icons.flower_2
+  :castle  => icons.castle
+}
+
+pub view Leather() {
+  <radialGradient id="lamplight" r="0.75">
+    <stop offset="0" stop-color="#35604f"/>
+    <stop offset="1" stop-color="#162e27"/>
+  </radialGradient>
+  <rect width={picture_size} height={picture_size} fill="url(#lamplight)"/>
+  <rect
+    class="tooling"
+    x="12"
+    y="12"
+    width={picture_size - 24.0}
+    height={picture_size - 24.0}
+    rx="6"
+  />
+}
+
+pub view Cards(deal: Deal, position: Position, is_playable: Bool, on.pick: Square) {
+  // The Tab key follows the markup, so the cards go in the order that they lie.
+  for square in squares.sorted_by(it => deal.places[it].seat) {
+    place = deal.places[square]
+    card = deal.boards.cards[square]
+    owner = position.owners[square]
+    <Piece
+      class="card-piece"
+      transform="translate({place.at.x} {place.at.y}) rotate({place.tilt})"
+      label={wording.complaint(card)}
+      owner={owner}
+      is_playable={is_playable}
+      on.pick={on.pick(square)}
+    >
+      <Face card={card} owner={owner}/>
+    </Piece>
+  }
+}
+
+view Face(card: Card, owner: Side?) {
+  <rect class="shadow" x="-91" y="-91" width="188" height="194" rx="8"/>
+  <g class="face">
+    <rect class="paper" x="-94" y="-97" width="188" height="194" rx="6"/>
+    <path class="band" d="M -94 -28 V -91 q 0 -6 6 -6 H 88 q 6 0 6 6 V -28 Z"/>
+    <g class="heading">
+      <text class="your" x="-80" y="-69">"Your"</text>
+      <text class="subject" x="-80" y="-41">"{card.subject.name} is"</text>
+      <Icon name={icon_of(card.subject)} x="54" y="-89" width="30" height="30"/>
+    </g>
+    for row, grievance in card.grievances key row {
+      <g transform="translate(-72 {row * 27 - 6})">
+        <circle class="bullet" r="4"/>
+        <text class="grievance" x="14" y="7">{grievance.name}</text>
+      </g>
+    }
+    if owner is some(side) {
+      <g transform="translate(60 62) rotate(-14)"><Seal side={side}/></g>
+    }
+  </g>
+}
+
+view Seal(side: Side) {
+  <g class="seal">
+    <circle r="27"/>
+    <text y="4.5">{wording.stamp(side)}</text>
+  </g>
+}

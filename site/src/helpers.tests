@@ -1,0 +1,19 @@
+// The page tests play summit 7, which hides this grid:
+//
+//                lumpy     loud      ancient
+//     late       parrot    railway   garden
+//     smelly     castle    speech    hotel
+//     wobbly     weather   coffee    navy
+//
+// Its diagonals are damp, from the parrot, and dull, from the garden.
+import test_tabs { BrowserTab, css, open_tab, wait }
+
+pub fn open_summit() -> BrowserTab { open_tab("/?summit=7") }
+
+// Claims a card, and waits for the reply.
+pub fn play_card(tab: BrowserTab, subject: Str) {
+  tab.click(css(".card-piece", showing: subject))
+  wait(2s)
+}
+
+pub fn headline(tab: BrowserTab) -> Text { tab.texts(css(".briefing h2")).join("") }
