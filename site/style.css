@@ -20,6 +20,17 @@ html, body { background: light-dark(#f6efdf, #1b1915); }
 .blue { --side: #24559c; --side-tint: #dbe7f8; --on-side: #fff; }
 .red { --side: #ad2f27; --side-tint: #f9ddd6; --on-side: #fff; }
 
+/* Each road has its own tint, so that the eye can follow it through a town. None is blue or red. */
+.tint-0 { --tint: #ffe28a; }
+.tint-1 { --tint: #d5c8ee; }
+.tint-2 { --tint: #b9dd9b; }
+.tint-3 { --tint: #cbb894; }
+.tint-4 { --tint: #fffdf6; }
+.tint-5 { --tint: #f7d0e4; }
+.tint-6 { --tint: #fbc48f; }
+.tint-7 { --tint: #d0d2d0; }
+.tint-8 { --tint: #a6e0d2; }
+
 /* The look fades whatever is disabled, but a piece that can't be claimed still has to be read. */
 .stage [aria-disabled="true"] { opacity: 1; cursor: default; }
 .open { cursor: pointer; }
@@ -46,6 +57,9 @@ html, body { background: light-dark(#f6efdf, #1b1915); }
 .briefing h2 { font-size: 1.45rem; }
 
 .table { grid-area: table; }
+.table [role="tablist"] { margin-bottom: 0.6rem; }
+.table [role="tab"] { flex: 1; justify-content: center; font-size: 1.05rem; }
+.table [role="tabpanel"] { margin: 0; padding: 0; }
 
 .stage {
   display: block;

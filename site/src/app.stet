@@ -1,6 +1,11 @@
+import icons { Icon }
+import widgets/tabs
+
 import ./card_table
 import ./geometry { picture_size }
+import ./road_map
 import ./session
+import ./summit { Board }
 import ./wording
 
 view Page() {
@@ -11,23 +16,61 @@ view Page() {
     </header>
     <section class="briefing">
       <h2 role="status">{wording.headline(session.current)}</h2>
-      <p>"Claim three cards that share a grievance."</p>
+      <p>{wording.goal(session.current.showing)}</p>
     </section>
     <div class="table">
-      <svg
-        class="stage"
-        viewBox="0 0 {picture_size} {picture_size}"
-        role="group"
-        aria-label="The board"
-      >
+      <BoardTabs/>
+      <tabs.Panel id="boards"><Stage/></tabs.Panel>
+    </div>
+  </main>
+}
+
+view BoardTabs() {
+  <tabs.Tabs
+    id="boards"
+    aria-label="Your board"
+    items={Board.all}
+    selected={session.current.showing}
+    on.select={session.show(value)}
+  >
+    view label(board) {
+      match board {
+        :cards => { <Icon name={icons.frown}/> "Complaints" }
+        :map => { <Icon name={icons.map}/> "Compliments" }
+      }
+    }
+  </tabs.Tabs>
+}
+
+view Stage() {
+  live deal = session.current.deal
+  live position = session.current.game.position
+
+  <svg
+    class="stage"
+    viewBox="0 0 {picture_size} {picture_size}"
+    role="group"
+    aria-label="The board"
+  >
+    match session.current.showing {
+      :cards => {
         <card_table.Leather/>
         <card_table.Cards
-          deal={session.current.deal}
-          position={session.current.game.position}
+          deal={@deal}
+          position={@position}
           is_playable={session.is_your_turn}
           on.pick={session.pick(value)}
         />
-      </svg>
-    </div>
-  </main>
+      }
+      :map => {
+        <road_map.Land/>
+        <road_map.Roads
+          deal={@deal}
+          position={@position}
+          is_playable={session.is_your_turn}
+          on.pick={session.pick(value)}
+        />
+      }
+    }
+  </svg>
 }

@@ -65,3 +65,8 @@ pub fn point_along(path: [Point], distance: F64) -> Point {
 pub fn clearance(spot: Point, points: [Point]) -> F64 {
   points.map(other => spot.distance_to(other)).min() else F64.infinity()
 }
+
+pub fn Point.svg(self) -> Text { "{@x.to_fixed(1)} {@y.to_fixed(1)}" }
+
+// The `d` of an SVG path that joins the points.
+pub fn svg_path(points: [Point]) -> Text { "M " + points.map(it => it.svg()).join(" L ") }

@@ -17,3 +17,14 @@ pub fn play_card(tab: BrowserTab, subject: Str) {
 }
 
 pub fn headline(tab: BrowserTab) -> Text { tab.texts(css(".briefing h2")).join("") }
+
+// A curved road's middle needn't be on the road, so this claims it from the keyboard.
+pub fn play_road(tab: BrowserTab, name: Str) {
+  tab.press_in(css(".road-piece", showing: name), "enter")
+  wait(2s)
+}
+
+pub fn swap_to(tab: BrowserTab, board: Str) {
+  tab.click(board)
+  wait(2s)
+}

@@ -3,7 +3,7 @@ import router
 
 import ./deal { Deal, Number }
 import ./grid { Square }
-import ./summit { Summit }
+import ./summit { Board, Summit }
 
 const thinking_time = 1400ms
 
@@ -16,6 +16,10 @@ fn any_number() -> Number { 1 + Random.below(deal.last_number) }
 pub live is_your_turn = not @current.game.is_over() and not @current.awaits_rival()
 
 pub fn pick(square: Square) { _ = @current.pick(square) }
+
+pub fn show(board: Board) {
+  if board != @current.showing { @current.swap_boards() }
+}
 
 task rival_thinks {
   run while @current.awaits_rival()

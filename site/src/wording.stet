@@ -1,7 +1,7 @@
 // What the page says about a summit.
-import ./boards { Card }
+import ./boards { Card, Road }
 import ./grid { Side }
-import ./summit { Summit }
+import ./summit { Board, Summit }
 
 // Joins words as in "cold, late and damp".
 pub fn listed(words: [Text]) -> Text {
@@ -11,6 +11,15 @@ pub fn listed(words: [Text]) -> Text {
 
 pub fn complaint(card: Card) -> Text {
   "Your {card.subject.name} is {listed(card.grievances.map(grievance => "{grievance.name}"))}"
+}
+
+pub fn directions(road: Road) -> Text {
+  "{road.subject.road_name}, serving {listed(road.towns.map(town => "{town.title}"))}"
+}
+
+pub table goal(board: Board) -> Str {
+  :cards => "Claim three cards that share a grievance."
+  :map   => "Claim three roads that meet at a town."
 }
 
 // The word that's stamped on what a side holds.

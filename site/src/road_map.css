@@ -1,0 +1,35 @@
+.land { fill: #eef0d3; }
+
+.road-piece { outline: none; }
+.road-piece path { fill: none; stroke-linejoin: round; transition: stroke 300ms; }
+
+/* The verge is unseen until it's pointed at, and gives a finger more to hit. */
+.verge { stroke: transparent; stroke-width: 44; }
+.curb { stroke: #5d5138; stroke-width: 30; }
+.stripes { stroke: #fff; stroke-width: 33; stroke-dasharray: 5 9; }
+.paving { stroke: var(--side, var(--tint)); stroke-width: 26; }
+
+@media (hover: hover) {
+  .road-piece:global(.open):hover .verge { stroke: var(--gold); }
+}
+
+.road-piece:focus-visible .verge { stroke: var(--gold); }
+
+.road-name { fill: var(--on-side, var(--ink)); font-size: 19px; font-style: italic; text-anchor: middle; }
+
+.wall { fill: var(--paper); stroke: #5d5138; stroke-width: 3; }
+.houses, .roofs { stroke: var(--ink); stroke-width: 1.3; stroke-linejoin: round; }
+.houses { fill: #fff; }
+.roofs { fill: #d9975b; }
+
+.town-name {
+  fill: var(--ink);
+  font-size: 19px;
+  font-weight: bold;
+  text-anchor: middle;
+  stroke: #eef0d3;
+  stroke-width: 4;
+  stroke-linejoin: round;
+  paint-order: stroke;
+  pointer-events: none;
+}

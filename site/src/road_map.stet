@@ -1,0 +1,80 @@
+// The second board: roads with flattering names, and the towns where they meet.
+import ./atlas { Site }
+import ./deal { Deal }
+import ./geometry { Point, length, picture_size, point_along, svg_path }
+import ./grid { Position, Side, Square, squares }
+import ./phrasebook { Town }
+import ./piece { Piece }
+import ./wording
+
+pub view Land() {
+  <rect class="land" width={picture_size} height={picture_size}/>
+}
+
+pub view Roads(deal: Deal, position: Position, is_playable: Bool, on.pick: Square) {
+  for square in squares {
+    road = deal.boards.roads[square]
+    path = deal.road_path(square)
+    owner = position.owners[square]
+    <Piece
+      class="road-piece tint-{square}"
+      label={wording.directions(road)}
+      owner={owner}
+      is_playable={is_playable}
+      on.pick={on.pick(square)}
+    >
+      <Paving path={path} owner={owner}/>
+      <RoadName
+        square={square}
+        name={road.subject.road_name}
+        path={path}
+        at={deal.plan.routes[square].name_at}
+      />
+    </Piece>
+  }
+  for line, site in deal.plan.sites key line { <TownMark town={deal.town(line)} site={site}/> }
+}
+
+view Paving(path: [Point], owner: Side?) {
+  live outline = svg_path(path)
+
+  <path class="verge" d={@outline}/>
+  <path class="curb" d={@outline}/>
+
+  // Red's roads have a striped curb, for those who can't tell them by color.
+  if owner == Side.red { <path class="stripes" d={@outline}/> }
+  <path class="paving" d={@outline}/>
+}
+
+view RoadName(square: Square, name: Str, path: [Point], at: F64) {
+  // Text on a path that heads left would be upside down, so it goes on the reversed path.
+  live is_backward = heads_left(path, at)
+  live offset = 100.0 * (if @is_backward { 1.0 - at } else { at })
+
+  <path
+    id="road-{square}"
+    fill="none"
+    d={svg_path(if @is_backward { path.reversed() } else { path.list() })}
+  />
+  <text class="road-name" dy="6">
+    <textPath href="#road-{square}" startOffset="{@offset.to_fixed(1)}%">{name}</textPath>
+  </text>
+}
+
+fn heads_left(path: [Point], at: F64) -> Bool {
+  distance = length(path) * at
+  point_along(path, distance + 10.0).x < point_along(path, distance - 10.0).x
+}
+
+view TownMark(town: Town, site: Site) {
+  <g class="town" transform="translate({site.at.svg()})">
+    <circle class="wall" r="26"/>
+    <path class="houses" d="M -15 11 V -1 H -4 V -8 H 4 V 2 H 15 V 11 Z M -4 11 V -1 M 4 11 V 2"/>
+    <path class="roofs" d="M -17 -1 l 7 -8 l 7 8 Z M -6 -8 l 6 -11 l 6 11 Z M 3 2 l 7 -7 l 7 7 Z"/>
+    <text class="town-name" transform="translate({(site.name_at - site.at).svg()})">
+      for row, word in town.title.split(' ').list() key row {
+        <tspan x="0" y={row * 19 - 4}>"{word} "</tspan>
+      }
+    </text>
+  </g>
+}

@@ -1,0 +1,34 @@
+import test_tabs { css, wait }
+
+import ./helpers { headline, open_summit, play_card, play_road, swap_to }
+
+with test_tabs
+
+test "a card that's claimed is a road that's claimed, and the other way round" {
+  tab = open_summit()
+  play_card(tab, "parrot")
+  swap_to(tab, "Compliments")
+  expect tab.is_visible("Claim three roads that meet at a town.")
+  expect tab.texts(css(".blue .road-name")) == ["Phoenix Road"]
+  expect tab.texts(css(".red .road-name")) == ["Palace Parade"]
+
+  play_road(tab, "Marvel Mile")
+  swap_to(tab, "Complaints")
+  expect tab.texts(css(".blue .subject")) == ["parrot is", "railway is"]
+  expect tab.texts(css(".red .subject")) == ["garden is", "hotel is"]
+}
+
+test "each road is drawn through the towns that it says it serves, and no others" {
+  tab = open_summit()
+  swap_to(tab, "Compliments")
+  expect tab.name_of(css(".tint-1")) == "Marvel Mile, serving Market Lively and Little Hurry"
+  expect tab.count(css(".town-name")) == 8
+  for name in tab.texts(css(".town-name")) {
+    place = tab.attribute(css(".town", showing: name), "transform") else panic("no town")
+    spot = place.replace("translate(", "").replace(")", "")
+    for square in squares {
+      outline = tab.attribute(css(".tint-{square} .paving"), "d") else panic("no road")
+      expect outline.contains(spot) == tab.name_of(css(".tint-{square}")).contains(name)
+    }
+  }
+}
