@@ -12,6 +12,7 @@
   /* The boards are objects on a table, so they keep these colors in the dark too. */
   --ink: #2b2419;
   --paper: #fbf4e0;
+  --land: #f0efd2;
   --gold: #f5b81f;
 }
 

@@ -4,6 +4,7 @@ import widgets/tabs
 import ./card_table
 import ./geometry { picture_size }
 import ./road_map
+import ./scenery { Scenery }
 import ./session
 import ./summit { Board }
 import ./wording
@@ -63,7 +64,7 @@ view Stage() {
         />
       }
       :map => {
-        <road_map.Land/>
+        <Scenery deal={@deal}/>
         <road_map.Roads
           deal={@deal}
           position={@position}

@@ -1,5 +1,3 @@
-.land { fill: #eef0d3; }
-
 .road-piece { outline: none; }
 .road-piece path { fill: none; stroke-linejoin: round; transition: stroke 300ms; }
 
@@ -27,7 +25,7 @@
   font-size: 19px;
   font-weight: bold;
   text-anchor: middle;
-  stroke: #eef0d3;
+  stroke: var(--land);
   stroke-width: 4;
   stroke-linejoin: round;
   paint-order: stroke;

@@ -1,15 +1,11 @@
 // The second board: roads with flattering names, and the towns where they meet.
 import ./atlas { Site }
 import ./deal { Deal }
-import ./geometry { Point, length, picture_size, point_along, svg_path }
+import ./geometry { Point, length, point_along, svg_path }
 import ./grid { Position, Side, Square, squares }
 import ./phrasebook { Town }
 import ./piece { Piece }
 import ./wording
-
-pub view Land() {
-  <rect class="land" width={picture_size} height={picture_size}/>
-}
 
 pub view Roads(deal: Deal, position: Position, is_playable: Bool, on.pick: Square) {
   for square in squares {
@@ -71,10 +67,10 @@ view TownMark(town: Town, site: Site) {
     <circle class="wall" r="26"/>
     <path class="houses" d="M -15 11 V -1 H -4 V -8 H 4 V 2 H 15 V 11 Z M -4 11 V -1 M 4 11 V 2"/>
     <path class="roofs" d="M -17 -1 l 7 -8 l 7 8 Z M -6 -8 l 6 -11 l 6 11 Z M 3 2 l 7 -7 l 7 7 Z"/>
-    <text class="town-name" transform="translate({(site.name_at - site.at).svg()})">
+    <g class="town-name" transform="translate({(site.name_at - site.at).svg()})">
       for row, word in town.title.split(' ').list() key row {
-        <tspan x="0" y={row * 19 - 4}>"{word} "</tspan>
+        <text y={row * 19 - 4}>"{word} "</text>
       }
-    </text>
+    </g>
   </g>
 }
