@@ -13,6 +13,7 @@
   --ink: #2b2419;
   --paper: #fbf4e0;
   --land: #f0efd2;
+  --curb: #5d5138;
   --gold: #f5b81f;
 }
 
@@ -31,10 +32,6 @@ html, body { background: light-dark(#f6efdf, #1b1915); }
 .tint-6 { --tint: #fbc48f; }
 .tint-7 { --tint: #d0d2d0; }
 .tint-8 { --tint: #a6e0d2; }
-
-/* The look fades whatever is disabled, but a piece that can't be claimed still has to be read. */
-.stage [aria-disabled="true"] { opacity: 1; cursor: default; }
-.open { cursor: pointer; }
 
 .summit {
   --board-size: clamp(24rem, min(100dvh - 6.5rem, 58vw), 56rem);
@@ -61,15 +58,6 @@ html, body { background: light-dark(#f6efdf, #1b1915); }
 .table [role="tablist"] { margin-bottom: 0.6rem; }
 .table [role="tab"] { flex: 1; justify-content: center; font-size: 1.05rem; }
 .table [role="tabpanel"] { margin: 0; padding: 0; }
-
-.stage {
-  display: block;
-  width: 100%;
-  border-radius: 12px;
-  box-shadow: 0 10px 30px -10px rgb(40 25 0 / 0.55);
-  user-select: none;
-  -webkit-tap-highlight-color: transparent;
-}
 
 @media (max-width: 800px) {
   .summit {

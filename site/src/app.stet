@@ -1,11 +1,9 @@
 import icons { Icon }
 import widgets/tabs
 
-import ./card_table
-import ./geometry { picture_size }
-import ./road_map
-import ./scenery { Scenery }
+import ./blend
 import ./session
+import ./stage { Stage }
 import ./summit { Board }
 import ./wording
 
@@ -21,7 +19,7 @@ view Page() {
     </section>
     <div class="table">
       <BoardTabs/>
-      <tabs.Panel id="boards"><Stage/></tabs.Panel>
+      <tabs.Panel id="boards"><Table/></tabs.Panel>
     </div>
   </main>
 }
@@ -43,35 +41,13 @@ view BoardTabs() {
   </tabs.Tabs>
 }
 
-view Stage() {
-  live deal = session.current.deal
-  live position = session.current.game.position
-
-  <svg
-    class="stage"
-    viewBox="0 0 {picture_size} {picture_size}"
-    role="group"
-    aria-label="The board"
-  >
-    match session.current.showing {
-      :cards => {
-        <card_table.Leather/>
-        <card_table.Cards
-          deal={@deal}
-          position={@position}
-          is_playable={session.is_your_turn}
-          on.pick={session.pick(value)}
-        />
-      }
-      :map => {
-        <Scenery deal={@deal}/>
-        <road_map.Roads
-          deal={@deal}
-          position={@position}
-          is_playable={session.is_your_turn}
-          on.pick={session.pick(value)}
-        />
-      }
-    }
-  </svg>
+view Table() {
+  <Stage
+    deal={session.current.deal}
+    position={session.current.game.position}
+    form={blend.form_of(session.current.showing)}
+    change_time={1200ms}
+    is_playable={session.is_your_turn}
+    on.pick={session.pick(value)}
+  />
 }

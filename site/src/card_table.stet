@@ -7,6 +7,7 @@ import ./geometry { picture_size }
 import ./grid { Position, Side, Square, squares }
 import ./phrasebook { Subject }
 import ./piece { Piece }
+import ./poses { card_size }
 import ./wording
 
 table icon_of(subject: Subject) -> icons.Drawing {
@@ -62,17 +63,17 @@ pub view Cards(deal: Deal, position: Position, is_playable: Bool, on.pick: Squar
 }
 
 view Face(card: Card, owner: Side?) {
-  <rect class="shadow" x="-91" y="-91" width="188" height="194" rx="8"/>
+  <rect class="shadow" x="-93" y="-90" width={card_size} height={card_size} rx="8"/>
   <g class="face">
-    <rect class="paper" x="-94" y="-97" width="188" height="194" rx="6"/>
-    <path class="band" d="M -94 -28 V -91 q 0 -6 6 -6 H 88 q 6 0 6 6 V -28 Z"/>
+    <rect class="paper" x="-96" y="-96" width={card_size} height={card_size} rx="6"/>
+    <path class="band" d="M -96 -28 V -90 q 0 -6 6 -6 H 90 q 6 0 6 6 V -28 Z"/>
     <g class="heading">
       <text class="your" x="-80" y="-69">"Your"</text>
       <text class="subject" x="-80" y="-41">"{card.subject.name} is"</text>
       <Icon name={icon_of(card.subject)} x="54" y="-89" width="30" height="30"/>
     </g>
     for row, grievance in card.grievances key row {
-      <g transform="translate(-72 {row * 27 - 6})">
+      <g transform="translate({poses.bullet(row).svg()})">
         <circle class="bullet" r="4"/>
         <text class="grievance" x="14" y="7">{grievance.name}</text>
       </g>

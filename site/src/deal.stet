@@ -69,7 +69,7 @@ fn gives_a_line_away(seats: [Square]) -> Bool {
 fn place_at(edit rng: Rng, seat: Square) -> Place {
   (column, row) = (seat % 3 - 1, seat / 3 - 1)
   stagger = if row == 0 { 16 } else { -16 }
-  x = column * 214 + stagger + rng.between(-4, 4)
+  x = column * 216 + stagger + rng.between(-4, 4)
   y = row * 222 + rng.between(-7, 7)
   Place { seat, at: center + point(F64(x), F64(y)), tilt: F64(rng.between(-35, 35)) / 10.0 }
 }

@@ -3,7 +3,7 @@
 
 /* The verge is unseen until it's pointed at, and gives a finger more to hit. */
 .verge { stroke: transparent; stroke-width: 44; }
-.curb { stroke: #5d5138; stroke-width: 30; }
+.curb { stroke: var(--curb); stroke-width: 30; }
 .stripes { stroke: #fff; stroke-width: 33; stroke-dasharray: 5 9; }
 .paving { stroke: var(--side, var(--tint)); stroke-width: 26; }
 
@@ -15,7 +15,7 @@
 
 .road-name { fill: var(--on-side, var(--ink)); font-size: 19px; font-style: italic; text-anchor: middle; }
 
-.wall { fill: var(--paper); stroke: #5d5138; stroke-width: 3; }
+.wall { fill: var(--paper); stroke: var(--curb); stroke-width: 3; }
 .houses, .roofs { stroke: var(--ink); stroke-width: 1.3; stroke-linejoin: round; }
 .houses { fill: #fff; }
 .roofs { fill: #d9975b; }

@@ -1,0 +1,20 @@
+import ./deal { Number }
+import ./geometry { length }
+
+test "a ribbon starts as its card, and ends as its road" (number: Number, square: Square) {
+  deal = Deal(number)
+  card = ribbon(deal, square, Blend(:cards))
+  expect card[path_steps / 2].distance_to(deal.places[square].at) < 0.01
+  expect length(card).is_near(card_size, 0.01) and ribbon_width(Blend(:cards)) == card_size
+  expect ribbon(deal, square, Blend(:map)) == deal.road_path(square)
+  expect ribbon_width(Blend(:map)) == road_width
+}
+
+test "a set's pins start on its three cards, and end at its town" (number: Number, line: Line) {
+  deal = Deal(number)
+  for i, pin in pins(deal, line, Blend(:cards)) {
+    expect pin.distance_to(deal.places[lines[line][i]].at) < 110.0
+  }
+
+  expect pins(deal, line, Blend(:map)).all(pin => pin == deal.plan.sites[line].at)
+}

@@ -1,0 +1,17 @@
+.stage {
+  display: block;
+  width: 100%;
+  border-radius: 12px;
+  box-shadow: 0 10px 30px -10px rgb(40 25 0 / 0.55);
+  user-select: none;
+  -webkit-tap-highlight-color: transparent;
+}
+
+/* The look fades whatever is disabled, but a piece that can't be claimed still has to be read. */
+.stage :global([aria-disabled="true"]) { opacity: 1; cursor: default; }
+.stage :global(.open) { cursor: pointer; }
+
+.ribbons { fill: none; stroke-linejoin: round; }
+.hem { stroke: var(--curb); }
+.ribbon { stroke: var(--side, color-mix(in srgb, var(--tint) var(--paved), var(--paper))); }
+.pin { fill: var(--paper); stroke: var(--curb); stroke-width: 3; }
