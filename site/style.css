@@ -8,6 +8,8 @@
   --font-sans: var(--font-serif);
   --font-heading: var(--font-serif);
   --font-size: 17px;
+  --note: light-dark(#fffcf3, #2b2821);
+  --rule: light-dark(#cdbf9f, #4a4436);
 
   /* The boards are objects on a table, so they keep these colors in the dark too. */
   --ink: #2b2419;
@@ -18,6 +20,7 @@
 }
 
 html, body { background: light-dark(#f6efdf, #1b1915); }
+p, h1, h2, h3 { margin: 0; }
 
 .blue { --side: #24559c; --side-tint: #dbe7f8; --on-side: #fff; }
 .red { --side: #ad2f27; --side-tint: #f9ddd6; --on-side: #fff; }
@@ -51,13 +54,18 @@ html, body { background: light-dark(#f6efdf, #1b1915); }
 .masthead em { color: var(--primary-text); }
 .masthead p { margin-top: 0.4rem; color: var(--muted-foreground); font-size: 0.95rem; }
 
-.briefing { grid-area: briefing; }
+.briefing { grid-area: briefing; padding-top: 0.9rem; border-top: 3px double var(--rule); }
 .briefing h2 { font-size: 1.45rem; }
 
 .table { grid-area: table; }
 .table [role="tablist"] { margin-bottom: 0.6rem; }
 .table [role="tab"] { flex: 1; justify-content: center; font-size: 1.05rem; }
 .table [role="tabpanel"] { margin: 0; padding: 0; }
+
+/* Beside the board, the notes scroll rather than make the page any taller. */
+.notes { grid-area: notes; display: grid; grid-template-rows: minmax(0, 1fr); min-height: 16rem; contain: size; }
+
+@keyframes arrive { from { opacity: 0; translate: 0 -0.4rem; } }
 
 @media (max-width: 800px) {
   .summit {
@@ -67,6 +75,7 @@ html, body { background: light-dark(#f6efdf, #1b1915); }
   }
 
   .masthead h1 { font-size: 1.7rem; }
+  .notes { contain: none; }
 }
 
 @media (prefers-reduced-motion: reduce) {

@@ -2,6 +2,7 @@ import icons { Icon }
 import widgets/tabs
 
 import ./blend
+import ./minutes { Minutes }
 import ./session
 import ./stage { Stage }
 import ./summit { Board }
@@ -21,6 +22,7 @@ view Page() {
       <BoardTabs/>
       <tabs.Panel id="boards"><Table/></tabs.Panel>
     </div>
+    <div class="notes"><Minutes summit={session.current}/></div>
   </main>
 }
 

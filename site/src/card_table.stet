@@ -79,7 +79,7 @@ view Face(card: Card, owner: Side?) {
       </g>
     }
     if owner is some(side) {
-      <g transform="translate(60 62) rotate(-14)"><Seal side={side}/></g>
+      <g transform="translate(66 64) rotate(-14)"><Seal side={side}/></g>
     }
   </g>
 }

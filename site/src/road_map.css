@@ -3,9 +3,15 @@
 
 /* The verge is unseen until it's pointed at, and gives a finger more to hit. */
 .verge { stroke: transparent; stroke-width: 44; }
+.flash { stroke: var(--side); stroke-width: 0; animation: flash 700ms ease-out; }
 .curb { stroke: var(--curb); stroke-width: 30; }
 .stripes { stroke: #fff; stroke-width: 33; stroke-dasharray: 5 9; }
 .paving { stroke: var(--side, var(--tint)); stroke-width: 26; }
+
+@keyframes flash {
+  from { stroke-width: 30; opacity: 0.8; }
+  to { stroke-width: 80; opacity: 0; }
+}
 
 @media (hover: hover) {
   .road-piece:global(.open):hover .verge { stroke: var(--gold); }

@@ -35,6 +35,7 @@ view Paving(path: [Point], owner: Side?) {
   live outline = svg_path(path)
 
   <path class="verge" d={@outline}/>
+  if owner is not none { <path class="flash" d={@outline}/> }
   <path class="curb" d={@outline}/>
 
   // Red's roads have a striped curb, for those who can't tell them by color.

@@ -1,6 +1,7 @@
 // What the page says about a summit.
 import ./boards { Card, Road }
-import ./grid { Side }
+import ./deal { Deal }
+import ./grid { Side, Square }
 import ./summit { Board, Summit }
 
 // Joins words as in "cold, late and damp".
@@ -13,6 +14,18 @@ pub fn complaint(card: Card) -> Text {
   "Your {card.subject.name} is {listed(card.grievances.map(grievance => "{grievance.name}"))}"
 }
 
+// What's said in claiming a square, in the language of one board.
+pub fn speech(deal: Deal, square: Square, board: Board) -> Text {
+  card = deal.boards.cards[square]
+
+  // The virtues go in the card's order, so that each can be matched with its grievance.
+  virtues = card.grievances.map(grievance => "{grievance.town.virtue}")
+  match board {
+    :cards => "{complaint(card)}."
+    :map => "How {listed(virtues)} is {deal.boards.roads[square].subject.road_name}!"
+  }
+}
+
 pub fn directions(road: Road) -> Text {
   "{road.subject.road_name}, serving {listed(road.towns.map(town => "{town.title}"))}"
 }
@@ -20,6 +33,16 @@ pub fn directions(road: Road) -> Text {
 pub table goal(board: Board) -> Str {
   :cards => "Claim three cards that share a grievance."
   :map   => "Claim three roads that meet at a town."
+}
+
+// What the interpreter tells the envoy at this board.
+pub table aside(board: Board) -> Str {
+  :cards => "Be as rude as you like. Your rival has a map, and will hear only compliments. Swap boards at any time."
+  :map   => "Be as charming as you like. Your rival has cards, and will hear only complaints. Swap boards at any time."
+}
+
+pub fn name(summit: Summit, side: Side) -> Text {
+  if side == :blue { "You" } else { summit.rank.title }
 }
 
 // The word that's stamped on what a side holds.
