@@ -16,7 +16,7 @@ view Page() {
     </header>
     <section class="briefing">
       <h2 role="status">{wording.headline(session.current)}</h2>
-      <p>{wording.goal(session.current.showing)}</p>
+      <p>{wording.explanation(session.current)}</p>
     </section>
     <div class="table">
       <BoardTabs/>
@@ -45,11 +45,9 @@ view BoardTabs() {
 
 view Table() {
   <Stage
-    deal={session.current.deal}
-    position={session.current.game.position}
+    scene={session.picture}
     form={blend.form_of(session.current.showing)}
     change_time={1200ms}
-    is_playable={session.is_your_turn}
     on.pick={session.pick(value)}
   />
 }

@@ -1,6 +1,6 @@
 import test_tabs { css, open_tab, wait }
 
-import ./helpers { headline, open_summit, play_card }
+import ./helpers { draw, headline, lose, open_summit, play_card, swap_to, win }
 
 with test_tabs
 
@@ -42,4 +42,47 @@ test "a card can be claimed from the keyboard" {
 test "a link with a bad number still opens a summit" {
   tab = open_tab("/?summit={each("0", "10000", "soup", "")}")
   expect tab.count(css(".card-piece")) == 9
+}
+
+test "a win is explained and picked out on either board, and ends the game" {
+  tab = open_summit()
+  win(tab)
+  expect headline(tab) == "You win!"
+  expect tab.is_visible("The parrot, the railway and the garden are all late.")
+  expect tab.texts(css(".tag")) == ["late", "late", "late"]
+  expect tab.texts(css(".card-piece:not(.dim) .subject"))
+    == ["parrot is", "railway is", "garden is"]
+  expect tab.count(css(".open")) == 0
+
+  swap_to(tab, "Compliments")
+  expect tab.is_visible("Phoenix Road, Marvel Mile and Eden Walk all reach Little Hurry.")
+  expect tab.texts(css(".marked .town-name")) == ["Little Hurry"]
+  expect tab.texts(css(".road-piece:not(.dim)")) == ["Phoenix Road", "Marvel Mile", "Eden Walk"]
+}
+
+test "a loss and a draw are announced" {
+  lost = open_summit()
+  lose(lost)
+  expect headline(lost) == "The Consul wins."
+  expect lost.is_visible("The garden, the hotel and the navy are all ancient.")
+
+  drawn = open_summit()
+  draw(drawn)
+  expect headline(drawn) == "A diplomatic draw." and drawn.count(css(".dim")) == 0
+}
+
+test "the rival makes the same replies on the map, and through swaps while it's thinking" {
+  tab = open_summit()
+  swap_to(tab, "Compliments")
+  pause = each(300ms, 2s)
+  for road in ["Phoenix Road", "Majestic Mall", "Eden Walk", "Gallant Quay", "Nectar Street"] {
+    tab.press_in(css(".road-piece", showing: road), "enter")
+    tab.click("Complaints")
+    wait(pause)
+    swap_to(tab, "Compliments")
+  }
+
+  // These are the railway, the speech, the hotel and the weather, as in `draw`.
+  expect tab.texts(css(".red .road-name"))
+    == ["Marvel Mile", "Eloquent Row", "Palace Parade", "Halcyon Drive"]
 }

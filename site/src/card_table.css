@@ -23,4 +23,4 @@
   :global(.open):hover .face { translate: 0 -6px; }
 }
 
-.card-piece:focus-visible .paper { stroke: var(--gold); stroke-width: 12; paint-order: stroke; }
+.card-piece:focus-visible .paper, :global(.wanted) .paper { stroke: var(--gold); stroke-width: 12; paint-order: stroke; }

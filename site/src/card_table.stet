@@ -2,12 +2,12 @@
 import icons { Icon }
 
 import ./boards { Card }
-import ./deal { Deal }
 import ./geometry { picture_size }
-import ./grid { Position, Side, Square, squares }
+import ./grid { Side, Square, squares }
 import ./phrasebook { Subject }
 import ./piece { Piece }
 import ./poses { card_size }
+import ./scene { Scene }
 import ./wording
 
 table icon_of(subject: Subject) -> icons.Drawing {
@@ -43,21 +43,20 @@ pub view Leather() {
   />
 }
 
-pub view Cards(deal: Deal, position: Position, is_playable: Bool, on.pick: Square) {
+pub view Cards(scene: Scene, on.pick: Square) {
   // The Tab key follows the markup, so the cards go in the order that they lie.
-  for square in squares.sorted_by(it => deal.places[it].seat) {
-    place = deal.places[square]
-    card = deal.boards.cards[square]
-    owner = position.owners[square]
+  for square in squares.sorted_by(it => scene.deal.places[it].seat) {
+    place = scene.deal.places[square]
+    card = scene.deal.boards.cards[square]
     <Piece
       class="card-piece"
-      transform="translate({place.at.x} {place.at.y}) rotate({place.tilt})"
+      transform="translate({place.at.svg()}) rotate({place.tilt})"
+      scene={scene}
+      square={square}
       label={wording.complaint(card)}
-      owner={owner}
-      is_playable={is_playable}
       on.pick={on.pick(square)}
     >
-      <Face card={card} owner={owner}/>
+      <Face card={card} owner={scene.position.owners[square]}/>
     </Piece>
   }
 }

@@ -4,6 +4,7 @@
 pub type Square = Int where 0 <= it < 9
 pub type Line = Int where 0 <= it < 8
 
+pub const line_numbers: [Line; 8] = [0, 1, 2, 3, 4, 5, 6, 7]
 pub const squares: [Square; 9] = [0, 1, 2, 3, 4, 5, 6, 7, 8]
 
 // The rows come first, then the columns, and then the diagonals.
@@ -68,4 +69,9 @@ pub fn Position.has_won(self, side: Side) -> Bool {
 // Whether this square is free, and `side` would have won after taking it.
 pub fn Position.wins_with(self, side: Side, square: Square) -> Bool {
   @is_free(square) and @after(side, square).has_won(side)
+}
+
+// The lines that one side holds all of.
+pub fn Position.full_lines(self) -> List<Line> {
+  line_numbers.filter(line => @holds_line(:blue, line) or @holds_line(:red, line))
 }

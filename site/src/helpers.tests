@@ -28,3 +28,20 @@ pub fn swap_to(tab: BrowserTab, board: Str) {
   tab.click(board)
   wait(2s)
 }
+
+// Each of these plays a whole game on the cards, against the consul.
+
+// The consul takes the hotel, the garden and then the navy.
+pub fn lose(tab: BrowserTab) {
+  for subject in ["parrot", "railway", "coffee"] { play_card(tab, subject) }
+}
+
+// The consul takes the hotel, the navy and the weather.
+pub fn win(tab: BrowserTab) {
+  for subject in ["parrot", "speech", "garden", "railway"] { play_card(tab, subject) }
+}
+
+// The consul takes the hotel, the weather, the railway and the speech.
+pub fn draw(tab: BrowserTab) {
+  for subject in ["parrot", "castle", "garden", "navy", "coffee"] { play_card(tab, subject) }
+}

@@ -17,7 +17,7 @@
   .road-piece:global(.open):hover .verge { stroke: var(--gold); }
 }
 
-.road-piece:focus-visible .verge { stroke: var(--gold); }
+.road-piece:focus-visible .verge, :global(.wanted) .verge { stroke: var(--gold); }
 
 .road-name { fill: var(--on-side, var(--ink)); font-size: 19px; font-style: italic; text-anchor: middle; }
 
@@ -25,6 +25,10 @@
 .houses, .roofs { stroke: var(--ink); stroke-width: 1.3; stroke-linejoin: round; }
 .houses { fill: #fff; }
 .roofs { fill: #d9975b; }
+.marked .wall { fill: var(--gold); }
+.beacon { fill: var(--gold); stroke: var(--gold); stroke-width: 14; animation: beacon 1.4s ease-out infinite; }
+
+@keyframes beacon { to { stroke-width: 70; stroke-opacity: 0; } }
 
 .town-name {
   fill: var(--ink);

@@ -1,34 +1,35 @@
 // The second board: roads with flattering names, and the towns where they meet.
 import ./atlas { Site }
-import ./deal { Deal }
 import ./geometry { Point, length, point_along, svg_path }
-import ./grid { Position, Side, Square, squares }
+import ./grid { Side, Square, squares }
 import ./phrasebook { Town }
 import ./piece { Piece }
+import ./scene { Scene }
 import ./wording
 
-pub view Roads(deal: Deal, position: Position, is_playable: Bool, on.pick: Square) {
+pub view Roads(scene: Scene, on.pick: Square) {
   for square in squares {
-    road = deal.boards.roads[square]
-    path = deal.road_path(square)
-    owner = position.owners[square]
+    road = scene.deal.boards.roads[square]
+    path = scene.deal.road_path(square)
     <Piece
       class="road-piece tint-{square}"
+      scene={scene}
+      square={square}
       label={wording.directions(road)}
-      owner={owner}
-      is_playable={is_playable}
       on.pick={on.pick(square)}
     >
-      <Paving path={path} owner={owner}/>
+      <Paving path={path} owner={scene.position.owners[square]}/>
       <RoadName
         square={square}
         name={road.subject.road_name}
         path={path}
-        at={deal.plan.routes[square].name_at}
+        at={scene.deal.plan.routes[square].name_at}
       />
     </Piece>
   }
-  for line, site in deal.plan.sites key line { <TownMark town={deal.town(line)} site={site}/> }
+  for line, site in scene.deal.plan.sites key line {
+    <TownMark town={scene.deal.town(line)} site={site} is_marked={scene.lit.has(line)}/>
+  }
 }
 
 view Paving(path: [Point], owner: Side?) {
@@ -63,8 +64,9 @@ fn heads_left(path: [Point], at: F64) -> Bool {
   point_along(path, distance + 10.0).x < point_along(path, distance - 10.0).x
 }
 
-view TownMark(town: Town, site: Site) {
-  <g class="town" transform="translate({site.at.svg()})">
+view TownMark(town: Town, site: Site, is_marked: Bool) {
+  <g class="town" class.marked={is_marked} transform="translate({site.at.svg()})">
+    if is_marked { <circle class="beacon" r="28"/> }
     <circle class="wall" r="26"/>
     <path class="houses" d="M -15 11 V -1 H -4 V -8 H 4 V 2 H 15 V 11 Z M -4 11 V -1 M 4 11 V 2"/>
     <path class="roofs" d="M -17 -1 l 7 -8 l 7 8 Z M -6 -8 l 6 -11 l 6 11 Z M 3 2 l 7 -7 l 7 7 Z"/>

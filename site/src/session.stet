@@ -3,6 +3,7 @@ import router
 
 import ./deal { Deal, Number }
 import ./grid { Square }
+import ./scene { Scene }
 import ./summit { Board, Summit }
 
 const thinking_time = 1400ms
@@ -13,7 +14,12 @@ fn linked_number() -> Number? { Number.of(try (try router.query("summit")).to_in
 
 fn any_number() -> Number { 1 + Random.below(deal.last_number) }
 
-pub live is_your_turn = not @current.game.is_over() and not @current.awaits_rival()
+pub live picture = Scene {
+  deal: @current.deal,
+  position: @current.game.position,
+  lit: @current.game.position.full_lines(),
+  is_playable: not @current.game.is_over() and not @current.awaits_rival(),
+}
 
 pub fn pick(square: Square) { _ = @current.pick(square) }
 

@@ -8,8 +8,9 @@
 }
 
 /* The look fades whatever is disabled, but a piece that can't be claimed still has to be read. */
-.stage :global([aria-disabled="true"]) { opacity: 1; cursor: default; }
+.stage :global([aria-disabled="true"]) { opacity: 1; cursor: default; transition: opacity 500ms; }
 .stage :global(.open) { cursor: pointer; }
+.stage :global(g.dim[class]) { opacity: 0.3; }
 
 .ribbons { fill: none; stroke-linejoin: round; }
 .hem { stroke: var(--curb); }

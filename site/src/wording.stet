@@ -1,7 +1,7 @@
 // What the page says about a summit.
 import ./boards { Card, Road }
 import ./deal { Deal }
-import ./grid { Side, Square }
+import ./grid { Line, Side, Square, lines }
 import ./summit { Board, Summit }
 
 // Joins words as in "cold, late and damp".
@@ -30,7 +30,7 @@ pub fn directions(road: Road) -> Text {
   "{road.subject.road_name}, serving {listed(road.towns.map(town => "{town.title}"))}"
 }
 
-pub table goal(board: Board) -> Str {
+table goal(board: Board) -> Str {
   :cards => "Claim three cards that share a grievance."
   :map   => "Claim three roads that meet at a town."
 }
@@ -60,3 +60,30 @@ pub fn headline(summit: Summit) -> Text {
     none => "Your move."
   }
 }
+
+// What to aim for, or else why the game is over.
+pub fn explanation(summit: Summit) -> Text {
+  if not summit.game.is_over() { return goal(summit.showing) }
+  line = summit.game.position.full_lines().first()
+    else return "Everything has been said, and nobody holds a set of three."
+  sentence(what_joins(summit.deal, lines[line], line, summit.showing))
+}
+
+pub fn piece_name(deal: Deal, square: Square, board: Board) -> Text {
+  match board {
+    :cards => "the {deal.boards.cards[square].subject.name}"
+    :map => deal.boards.roads[square].subject.road_name
+  }
+}
+
+// Says what two or three squares of a line have in common on one board.
+pub fn what_joins(deal: Deal, squares: [Square], line: Line, board: Board) -> Text {
+  names = listed(squares.map(square => piece_name(deal, square, board)))
+  all = if squares.size == 2 { "both" } else { "all" }
+  match board {
+    :cards => "{names} are {all} {deal.grievances[line].name}"
+    :map => "{names} {all} reach {deal.town(line).title}"
+  }
+}
+
+pub fn sentence(words: Str) -> Text { "{words[..1].upper_ascii()}{words[1..]}." }
