@@ -1,7 +1,8 @@
 // How far the picture has got in turning from one form into another.
 import ./summit { Board }
 
-pub type Form = cards | map
+// The grid is only shown once the game is over.
+pub type Form = cards | map | grid
 
 pub table form_of(board: Board) -> Form {
   :cards => :cards

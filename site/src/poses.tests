@@ -18,3 +18,11 @@ test "a set's pins start on its three cards, and end at its town" (number: Numbe
 
   expect pins(deal, line, Blend(:map)).all(pin => pin == deal.plan.sites[line].at)
 }
+
+test "on the grid, a set's pins are evenly spaced along a straight line" (
+  number: Number,
+  line: Line,
+) {
+  [first, middle, last] = pins(Deal(number), line, Blend(:grid)) else panic("there aren't three")
+  expect first.toward(last, 0.5) == middle and first.distance_to(middle) > tile_size
+}

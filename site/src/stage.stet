@@ -7,6 +7,7 @@ import ./poses
 import ./road_map { Roads }
 import ./scene { Scene }
 import ./scenery { Scenery }
+import ./slate { Slate, Tiles }
 import ./threads { Threads }
 
 pub view Stage(scene: Scene, form: Form, change_time: Duration, on.pick: Square) {
@@ -36,6 +37,7 @@ pub view Stage(scene: Scene, form: Form, change_time: Duration, on.pick: Square)
   >
     <Leather/>
     <g opacity={@mix.share(:map)}><Scenery deal={scene.deal}/></g>
+    <g opacity={@mix.share(:grid)}><Slate/></g>
     if @mix.is_moving() { <Ribbons scene={scene} mix={@mix}/> }
     for each in Form.all {
       if @mix.detail(each) == 0.0 { continue }
@@ -43,6 +45,7 @@ pub view Stage(scene: Scene, form: Form, change_time: Duration, on.pick: Square)
         match each {
           :cards => <Cards scene={@shown} on.pick={on.pick(value)}/>
           :map => <Roads scene={@shown} on.pick={on.pick(value)}/>
+          :grid => <Tiles scene={scene}/>
         }
       </g>
     }

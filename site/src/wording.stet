@@ -45,6 +45,11 @@ pub fn name(summit: Summit, side: Side) -> Text {
   if side == :blue { "You" } else { summit.rank.title }
 }
 
+// How a side is referred to in the middle of a sentence.
+pub fn subject_of(summit: Summit, side: Side) -> Text {
+  if side == :blue { "you" } else { "the {summit.rank.title}" }
+}
+
 // The word that's stamped on what a side holds.
 pub table stamp(side: Side) -> Str {
   :blue => "yours"

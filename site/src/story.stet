@@ -1,0 +1,119 @@
+// The interpreter's account of a finished summit, which shows one threat in all three forms.
+import ./blend { Form, form_of }
+import ./scene { Scene }
+import ./summit { Board, Summit }
+import ./turning_point { Threat, TurningPoint }
+import ./wording { listed, piece_name, sentence, subject_of }
+
+pub data Chapter { title: Text, text: Text, form: Form, scene: Scene }
+
+pub fn Chapter.reading_time(self) -> Duration { 2500ms + 40ms * @text.size }
+
+const secret =
+  "Lay the cards out properly, and every grievance is a straight line. So is every town."
+    + " You have been playing noughts and crosses"
+
+pub fn tell(summit: Summit) -> List<Chapter> {
+  point = turning_point.find(summit.game) else return quiet_draw(summit)
+  board = summit.made_on[point.move]
+  facing = point.maker.other()
+  plain = Scene { deal: summit.deal, position: summit.game.position_after(point.move) }
+  lit = Scene { ..plain, lit: point.threats().map(threat => threat.line) }
+  [
+    Chapter {
+      title: "Back to move {point.move + 1}",
+      text: sentence("{subject_of(summit, point.maker)} needed just one more")
+        + " Can you spot it?",
+      form: form_of(board),
+      scene: plain,
+    },
+    Chapter {
+      title: "What {subject_of(summit, facing)} faced",
+      text: "{the_threat(summit, point, board)} {the_answer(summit, point, board)}",
+      form: form_of(board),
+      scene: lit,
+    },
+    Chapter {
+      title: "What {subject_of(summit, point.maker)} saw",
+      text: why_it_was_plain(summit, point.threat, board.other()),
+      form: form_of(board.other()),
+      scene: lit,
+    },
+    Chapter {
+      title: interpreters_title,
+      text: "{secret}, and that was two in a row.",
+      form: :grid,
+      scene: lit,
+    },
+    ending(summit),
+  ]
+}
+
+const interpreters_title = "What the interpreter saw"
+
+fn the_threat(summit: Summit, point: TurningPoint, board: Board) -> Text {
+  threat = point.threat
+  pair = wording.what_joins(summit.deal, threat.held(), threat.line, board)
+  so = if board == :cards { "So is" } else { "So does" }
+  "{sentence(pair)} {so} {piece_name(summit.deal, threat.gap, board)}, which was still free."
+}
+
+fn the_answer(summit: Summit, point: TurningPoint, board: Board) -> Text {
+  who = subject_of(summit, point.maker.other())
+  taken = piece_name(summit.deal, summit.game.moves[point.move], board)
+  match point.fate {
+    :missed => sentence("{who} took {taken} instead")
+    :blocked => sentence("{who} took it just in time")
+    :doubled(second) => sentence(
+      "{piece_name(summit.deal, second.gap, board)} would have won too, and {who} couldn't take both"
+    )
+  }
+}
+
+fn why_it_was_plain(summit: Summit, threat: Threat, board: Board) -> Text {
+  deal = summit.deal
+  held = listed(threat.held().map(square => piece_name(deal, square, board)))
+  gap = piece_name(deal, threat.gap, board)
+  word = deal.grievances[threat.line].name
+  match board {
+    :map => "On the map, “{word}” isn't small print on three scattered cards. It's one place."
+      + " {held} already ran into {deal.town(threat.line).title}, and {gap} was the only other way in."
+    :cards => "On the cards, there are no winding roads to trace. {deal.town(threat.line).title} is"
+      + " just the word “{word}”, typed on {held}, and there it was again on {gap}."
+  }
+}
+
+fn ending(summit: Summit) -> Chapter {
+  position = summit.game.position
+  verdict = match summit.game.outcome() {
+    some(:won(side)) => sentence("{subject_of(summit, side)} got three in a row")
+    else => "Every line was blocked, as it tends to be in noughts and crosses."
+  }
+
+  Chapter {
+    title: "How it ended",
+    text: "{verdict} Each line has its grievance at one end, and my translation at the other.",
+    form: :grid,
+    scene: Scene { deal: summit.deal, position, lit: position.full_lines() },
+  }
+}
+
+fn quiet_draw(summit: Summit) -> List<Chapter> {
+  scene = Scene { deal: summit.deal, position: summit.game.position }
+  [
+    Chapter {
+      title: "Not one threat",
+      text: "Nobody ever came within a move of winning. It was a model of diplomacy.",
+      form: form_of(summit.showing),
+      scene,
+    },
+    Chapter {
+      title: "Across the table",
+      text: "It looked just as peaceful from the other side.",
+      form: form_of(summit.showing.other()),
+      scene,
+    },
+    Chapter { title: interpreters_title, text: "{secret}.", form: :grid, scene },
+    ending(summit),
+  ]
+}
