@@ -54,16 +54,16 @@ p, h1, h2, h3 { margin: 0; }
 .masthead em { color: var(--primary-text); }
 .masthead p { margin-top: 0.4rem; color: var(--muted-foreground); font-size: 0.95rem; }
 
-.briefing { grid-area: briefing; padding-top: 0.9rem; border-top: 3px double var(--rule); }
+.briefing { grid-area: briefing; display: grid; gap: 0.7rem; padding-top: 0.9rem; border-top: 3px double var(--rule); }
 .briefing h2 { font-size: 1.45rem; }
 
 .table { grid-area: table; }
 .table [role="tablist"] { margin-bottom: 0.6rem; }
-.table [role="tab"] { flex: 1; justify-content: center; font-size: 1.05rem; }
+.table [role="tab"] { position: relative; flex: 1; justify-content: center; font-size: 1.05rem; }
 .table [role="tabpanel"] { margin: 0; padding: 0; }
 
 /* Beside the board, the notes scroll rather than make the page any taller. */
-.notes { grid-area: notes; display: grid; grid-template-rows: minmax(0, 1fr); min-height: 16rem; contain: size; }
+.notes { grid-area: notes; display: flex; flex-direction: column; gap: 1rem; min-height: 16rem; contain: size; }
 
 @keyframes arrive { from { opacity: 0; translate: 0 -0.4rem; } }
 

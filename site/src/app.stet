@@ -2,7 +2,10 @@ import icons { Icon }
 import widgets/tabs
 
 import ./blend
+import ./interpreter { Aside }
 import ./minutes { Minutes }
+import ./narration { ChapterTabs, Narration }
+import ./playback
 import ./session
 import ./stage { Stage }
 import ./summit { Board }
@@ -15,15 +18,33 @@ view Page() {
       <p>"One envoy collects complaints. The other hears only compliments."</p>
     </header>
     <section class="briefing">
-      <h2 role="status">{wording.headline(session.current)}</h2>
-      <p>{wording.explanation(session.current)}</p>
+      if playback.chapter is some(chapter) { <Narration chapter={chapter}/> } else { <Status/> }
     </section>
     <div class="table">
-      <BoardTabs/>
+      if playback.chapter is none { <BoardTabs/> } else { <ChapterTabs/> }
       <tabs.Panel id="boards"><Table/></tabs.Panel>
     </div>
-    <div class="notes"><Minutes summit={session.current}/></div>
+    <div class="notes">
+      if playback.chapter is none {
+        <Aside words={wording.aside(session.current)} cue={session.current.game.moves.size}/>
+      }
+      <Minutes summit={session.current}/>
+    </div>
   </main>
+}
+
+view Status() {
+  <div role="status">
+    <h2>{wording.headline(session.current)}</h2>
+    <p>{wording.explanation(session.current)}</p>
+  </div>
+  if session.current.game.is_over() {
+    <div class="row">
+      <button class="primary" autofocus on.click={playback.start(session.current)}>
+        <Icon name={icons.eye}/>"Reveal what happened"
+      </button>
+    </div>
+  }
 }
 
 view BoardTabs() {
@@ -43,11 +64,12 @@ view BoardTabs() {
   </tabs.Tabs>
 }
 
+// The story borrows the same stage, so that it picks up from whatever was showing.
 view Table() {
   <Stage
-    scene={session.picture}
-    form={blend.form_of(session.current.showing)}
-    change_time={1200ms}
+    scene={playback.chapter?.scene else session.picture}
+    form={playback.chapter?.form else blend.form_of(session.current.showing)}
+    change_time={if playback.chapter is none { 1200ms } else { 2600ms }}
     on.pick={session.pick(value)}
   />
 }

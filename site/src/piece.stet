@@ -3,7 +3,8 @@ import ./grid { Side, Square }
 import ./scene { Scene }
 import ./wording
 
-// SVG has no buttons, so this makes a group behave as one.
+// SVG has no buttons, so this makes a group behave as one. Enter's default is prevented because
+// a last move sends the focus to a real button, which the same key would then press.
 pub view Piece(scene: Scene, square: Square, label: Str, on.pick, children: view(), ...g) {
   live owner = scene.position.owners[square]
   live is_open = scene.is_playable and @owner is none
@@ -20,7 +21,7 @@ pub view Piece(scene: Scene, square: Square, label: Str, on.pick, children: view
     class.dim={scene.is_dim(square)}
     class.wanted={scene.is_lit(square) and @owner is none}
     on.click={if @is_open { on.pick() }}
-    on.keydown.enter={if @is_open { on.pick() }}
+    on.keydown.enter.prevent={if @is_open { on.pick() }}
     on.keydown.space.prevent={if @is_open { on.pick() }}
     ...
   >

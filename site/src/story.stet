@@ -7,7 +7,7 @@ import ./wording { listed, piece_name, sentence, subject_of }
 
 pub data Chapter { title: Text, text: Text, form: Form, scene: Scene }
 
-pub fn Chapter.reading_time(self) -> Duration { 2500ms + 40ms * @text.size }
+pub fn Chapter.reading_time(self) -> Duration { 3500ms + 40ms * @text.size }
 
 const secret =
   "Lay the cards out properly, and every grievance is a straight line. So is every town."

@@ -1,4 +1,5 @@
 // The gold thread that ties a set together. On the map it shrinks to a point, which is the town.
+// The map and the grid each take over from it as they come into focus.
 import ./blend { Blend }
 import ./geometry { svg_path }
 import ./grid { lines }
@@ -6,7 +7,7 @@ import ./poses
 import ./scene { Scene }
 
 pub view Threads(scene: Scene, mix: Blend) {
-  <g class="threads" aria-hidden="true" opacity={1.0 - mix.detail(:map)}>
+  <g class="threads" aria-hidden="true" opacity={1.0 - mix.detail(:map) - mix.detail(:grid)}>
     for line in scene.lit {
       outline = svg_path(poses.pins(scene.deal, line, mix))
       <path class="thread-edge" d={outline} pathLength="1"/>

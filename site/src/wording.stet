@@ -35,10 +35,18 @@ table goal(board: Board) -> Str {
   :map   => "Claim three roads that meet at a town."
 }
 
-// What the interpreter tells the envoy at this board.
-pub table aside(board: Board) -> Str {
-  :cards => "Be as rude as you like. Your rival has a map, and will hear only compliments. Swap boards at any time."
-  :map   => "Be as charming as you like. Your rival has cards, and will hear only complaints. Swap boards at any time."
+// What the interpreter tells the envoy at the page.
+pub fn aside(summit: Summit) -> Text {
+  if summit.game.is_over() {
+    return "My work is done, so I can tell you a secret. Neither of you saw the real board."
+  }
+
+  advice = match summit.showing {
+    :cards => "Be as rude as you like. Your rival has a map, and hears only compliments."
+    :map => "Be as charming as you like. Your rival has cards, and hears only complaints."
+  }
+
+  "{advice} Swap boards whenever you wish."
 }
 
 pub fn name(summit: Summit, side: Side) -> Text {

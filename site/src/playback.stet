@@ -1,0 +1,44 @@
+// Plays the interpreter's story, a chapter at a time.
+import ./story { Chapter }
+import ./summit { Summit }
+
+// This is empty unless the story is being told.
+pub var chapters: List<Chapter> = []
+pub var position = 0
+pub var is_playing = false
+
+pub live chapter: Chapter? = @chapters.get(@position)
+pub live is_at_end = @position == @chapters.size - 1
+
+pub fn start(summit: Summit) {
+  @chapters = story.tell(summit)
+  @position = 0
+  @is_playing = true
+}
+
+pub fn close() {
+  @chapters = []
+  @is_playing = false
+}
+
+// Someone who chooses a chapter gets to stay on it.
+pub fn turn_to(chosen: Int) {
+  @position = chosen
+  @is_playing = false
+}
+
+pub fn play_or_pause() {
+  if @is_at_end { @position = 0 }
+  @is_playing = not @is_playing
+}
+
+task advance {
+  run while @is_playing
+
+  while not @is_at_end {
+    await sleep(@chapters[@position].reading_time())
+    @position += 1
+  }
+
+  @is_playing = false
+}

@@ -1,0 +1,100 @@
+import test_tabs { BrowserTab, css, wait }
+
+import ./helpers { headline, lose, open_summit, play_card }
+
+with test_tabs
+
+fn watch_a_loss() -> BrowserTab {
+  tab = open_summit()
+  tab.set_frame_rate(10)
+  lose(tab)
+  tab.click("Reveal what happened")
+  tab
+}
+
+fn turn_to_chapter(tab: BrowserTab, number: Int) {
+  tab.click(css("[role=tab]:nth-child({number})"))
+  wait(3s)
+}
+
+test "the story is only offered once the game is over" {
+  tab = open_summit()
+  play_card(tab, "parrot")
+  expect not tab.is_visible("Reveal what happened")
+  play_card(tab, "railway")
+  play_card(tab, "coffee")
+  expect tab.is_focused("Reveal what happened")
+}
+
+test "the story plays through by itself, and can be watched again" {
+  tab = watch_a_loss()
+  var seen: List<Text> = []
+  for _ in 0..60 {
+    if not seen.has(headline(tab)) { seen.push(headline(tab)) }
+    wait(1s)
+  }
+
+  expect seen == [
+    "Back to move 5",
+    "What you faced",
+    "What the Consul saw",
+    "What the interpreter saw",
+    "How it ended",
+  ]
+  tab.click("Watch again")
+  expect headline(tab) == "Back to move 5"
+  wait(7s)
+  expect headline(tab) == "What you faced"
+}
+
+test "the same threat is drawn on the cards, the map and the grid" {
+  tab = watch_a_loss()
+  expect tab.texts(css(".red .subject")) == ["garden is", "hotel is"]
+  expect tab.count(css(".dim, .open, .tag")) == 0
+
+  turn_to_chapter(tab, 2)
+  expect tab.texts(css(".tag")) == ["ancient", "ancient", "ancient"]
+  expect tab.texts(css(".wanted .subject")) == ["navy is"]
+
+  turn_to_chapter(tab, 3)
+  expect tab.texts(css(".red .road-name")) == ["Eden Walk", "Palace Parade"]
+  expect tab.texts(css(".wanted .road-name")) == ["Gallant Quay"]
+  expect tab.texts(css(".marked .town-name")) == ["Old Timeless"]
+
+  turn_to_chapter(tab, 4)
+  expect tab.texts(css(".tile.red .typed")) == ["garden", "hotel"]
+  expect tab.texts(css(".tile.wanted text")) == ["navy", "Gallant Quay"]
+  expect tab.texts(css(".line.lit text")) == ["ancient", "Old Timeless"]
+  expect tab.texts(css(".tile:has(.strike) .typed")) == ["garden", "hotel", "navy"]
+  expect tab.attribute(css(".line.lit path"), "d") == "M 550.0 69.0 L 550.0 651.0"
+}
+
+test "the last chapter shows the whole game on the grid" {
+  tab = watch_a_loss()
+  turn_to_chapter(tab, 5)
+  expect tab.texts(css(".tile:has(circle.mark) .typed")) == ["parrot", "railway", "coffee"]
+  expect tab.texts(css(".tile:has(path.mark) .typed")) == ["garden", "hotel", "navy"]
+  expect tab.texts(css(".line .typed"))
+    == ["late", "smelly", "wobbly", "lumpy", "loud", "ancient", "damp", "dull"]
+}
+
+test "pausing, or choosing a chapter, stops the story there" {
+  tab = watch_a_loss()
+  tab.click("Pause")
+  wait(30s)
+  expect headline(tab) == "Back to move 5"
+  tab.click("Play")
+  turn_to_chapter(tab, 3)
+  wait(30s)
+  expect headline(tab) == "What the Consul saw"
+}
+
+test "leaving in the middle of a change goes back to the finished game" {
+  tab = watch_a_loss()
+  wait(14s)  // The third chapter starts after 13.2 seconds.
+  expect tab.count(css(".ribbon")) == 9
+  tab.click("Back to the table")
+  wait(30s)
+  expect headline(tab) == "The Consul wins."
+  expect tab.texts(css(".red .subject")) == ["garden is", "hotel is", "navy is"]
+}
