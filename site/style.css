@@ -8,6 +8,7 @@
   --font-sans: var(--font-serif);
   --font-heading: var(--font-serif);
   --font-size: 17px;
+  --secondary: light-dark(#e9ddbf, #37332a);
   --note: light-dark(#fffcf3, #2b2821);
   --rule: light-dark(#cdbf9f, #4a4436);
 
@@ -53,6 +54,8 @@ p, h1, h2, h3 { margin: 0; }
 .masthead h1 { font-size: 2.1rem; font-weight: normal; line-height: 1.1; letter-spacing: -0.02em; }
 .masthead em { color: var(--primary-text); }
 .masthead p { margin-top: 0.4rem; color: var(--muted-foreground); font-size: 0.95rem; }
+.masthead .row { justify-content: space-between; margin-top: 0.6rem; }
+.docket { font-family: var(--font-typed); font-size: 0.85rem; text-transform: uppercase; }
 
 .briefing { grid-area: briefing; display: grid; gap: 0.7rem; padding-top: 0.9rem; border-top: 3px double var(--rule); }
 .briefing h2 { font-size: 1.45rem; }

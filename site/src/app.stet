@@ -3,6 +3,7 @@ import widgets/tabs
 
 import ./blend
 import ./interpreter { Aside }
+import ./invitation { Invitation, Terms }
 import ./minutes { Minutes }
 import ./narration { ChapterTabs, Narration }
 import ./playback
@@ -12,10 +13,24 @@ import ./summit { Board }
 import ./wording
 
 view Page() {
+  var is_inviting = false
+
+  fn begin(terms: Terms) {
+    @is_inviting = false
+    playback.close()
+    session.begin(terms.rank, terms.opener)
+  }
+
   <main class="summit">
     <header class="masthead">
       <h1>"Lost in " <em>"Polite"</em> " Translation"</h1>
       <p>"One envoy collects complaints. The other hears only compliments."</p>
+      <div class="row">
+        <span class="docket">"Summit No. {session.current.deal.number}"</span>
+        <button class="small" on.click={@is_inviting = true}>
+          <Icon name={icons.handshake}/>"New summit"
+        </button>
+      </div>
     </header>
     <section class="briefing">
       if playback.chapter is some(chapter) { <Narration chapter={chapter}/> } else { <Status/> }
@@ -30,6 +45,13 @@ view Page() {
       }
       <Minutes summit={session.current}/>
     </div>
+    if @is_inviting {
+      <Invitation
+        last={Terms { rank: session.current.rank, opener: session.current.game.opener }}
+        on.begin={begin(value)}
+        on.close={@is_inviting = false}
+      />
+    }
   </main>
 }
 
@@ -67,6 +89,7 @@ view BoardTabs() {
 // The story borrows the same stage, so that it picks up from whatever was showing.
 view Table() {
   <Stage
+    key={session.current.deal.number}
     scene={playback.chapter?.scene else session.picture}
     form={playback.chapter?.form else blend.form_of(session.current.showing)}
     change_time={if playback.chapter is none { 1200ms } else { 2600ms }}

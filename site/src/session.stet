@@ -2,7 +2,8 @@
 import router
 
 import ./deal { Deal, Number }
-import ./grid { Square }
+import ./grid { Side, Square }
+import ./rival { Rank }
 import ./scene { Scene }
 import ./summit { Board, Summit }
 
@@ -21,6 +22,11 @@ pub live picture = Scene {
   is_playable: not @current.game.is_over() and not @current.awaits_rival(),
 }
 
+// Deals new boards, and leaves the person at whichever kind they had.
+pub fn begin(rank: Rank, opener: Side) {
+  @current = Summit(Deal(any_number()), rank, opener, @current.showing)
+}
+
 pub fn pick(square: Square) { _ = @current.pick(square) }
 
 pub fn show(board: Board) {
@@ -29,7 +35,15 @@ pub fn show(board: Board) {
 
 task rival_thinks {
   run while @current.awaits_rival()
+  restart on @current.deal.number
 
   await sleep(thinking_time)
   @current.let_rival_move()
+}
+
+// This makes the page's address a link to the boards that are on it.
+task keep_address {
+  restart on @current.deal.number
+
+  router.replace("?summit={@current.deal.number}")
 }

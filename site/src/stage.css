@@ -3,6 +3,7 @@
   width: 100%;
   border-radius: 12px;
   box-shadow: 0 10px 30px -10px rgb(40 25 0 / 0.55);
+  animation: arrive 500ms;
   user-select: none;
   -webkit-tap-highlight-color: transparent;
 }

@@ -1,0 +1,64 @@
+import test_tabs { css, open_tab, wait }
+
+import ./helpers { headline, lose, open_summit, play_card, swap_to }
+
+with test_tabs
+
+test "a new summit has new boards, and the rival and opener that were chosen" {
+  tab = open_summit()
+  play_card(tab, "parrot")
+  swap_to(tab, "Compliments")
+  roads = tab.texts(css(".road-name"))
+  tab.click("New summit")
+  tab.click("The Ambassador")
+  tab.click("Your rival")
+  tab.click("Begin")
+  expect headline(tab) == "The Ambassador is thinking…"
+  expect tab.count(css(".road-name")) == 9 and tab.texts(css(".road-name")) != roads
+  expect tab.count(css(".minutes li")) == 0
+  wait(2s)
+  expect tab.count(css(".road-piece.red")) == 1 and tab.count(css(".road-piece.blue")) == 0
+
+  tab.click("New summit")
+  expect tab.is_checked("The Ambassador") and tab.is_checked("Your rival")
+}
+
+test "canceling keeps the game, and forgets the choices" {
+  tab = open_summit()
+  play_card(tab, "parrot")
+  tab.click("New summit")
+  tab.click("The Attaché")
+  tab.click("Cancel")
+  expect tab.texts(css(".blue .subject")) == ["parrot is"]
+  tab.click("New summit")
+  expect tab.is_checked("The Consul")
+}
+
+test "a rival who was thinking doesn't move in the next summit" {
+  tab = open_summit()
+  tab.click(css(".card-piece", showing: "parrot"))
+  tab.click("New summit")
+  tab.click("Begin")
+  wait(5s)
+  expect headline(tab) == "Your move." and tab.count(css(".card-piece.open")) == 9
+}
+
+test "a new summit ends the story of the last one" {
+  tab = open_summit()
+  lose(tab)
+  tab.click("Reveal what happened")
+  wait(14s)
+  tab.click("New summit")
+  tab.click("Begin")
+  wait(30s)
+  expect headline(tab) == "Your move." and tab.count(css(".card-piece.open")) == 9
+}
+
+test "the address is a link to the same boards" {
+  tab = open_summit()
+  tab.click("New summit")
+  tab.click("Begin")
+  friend = open_tab(tab.address(), browser: "friend")
+  expect friend.texts(css(".card-piece")) == tab.texts(css(".card-piece"))
+  expect tab.texts(css(".docket")) == [tab.address().replace("/?summit=", "Summit No. ")]
+}
