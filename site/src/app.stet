@@ -18,7 +18,7 @@ view Page() {
   fn begin(terms: Terms) {
     @is_inviting = false
     playback.close()
-    session.begin(terms.rank, terms.opener)
+    session.begin(terms.opponent, terms.opener)
   }
 
   <main class="summit">
@@ -47,7 +47,7 @@ view Page() {
     </div>
     if @is_inviting {
       <Invitation
-        last={Terms { rank: session.current.rank, opener: session.current.game.opener }}
+        last={Terms { opponent: session.current.opponent, opener: session.current.game.opener }}
         on.begin={begin(value)}
         on.close={@is_inviting = false}
       />

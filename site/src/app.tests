@@ -47,7 +47,7 @@ test "a link with a bad number still opens a summit" {
 test "a win is explained and picked out on either board, and ends the game" {
   tab = open_summit()
   win(tab)
-  expect headline(tab) == "You win!"
+  expect headline(tab) == "You won!"
   expect tab.is_visible("The parrot, the railway and the garden are all late.")
   expect tab.texts(css(".tag")) == ["late", "late", "late"]
   expect tab.texts(css(".card-piece:not(.dim) .subject"))
@@ -63,7 +63,7 @@ test "a win is explained and picked out on either board, and ends the game" {
 test "a loss and a draw are announced" {
   lost = open_summit()
   lose(lost)
-  expect headline(lost) == "The Consul wins."
+  expect headline(lost) == "The Consul won!"
   expect lost.is_visible("The garden, the hotel and the navy are all ancient.")
 
   drawn = open_summit()

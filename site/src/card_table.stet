@@ -3,7 +3,7 @@ import icons { Icon }
 
 import ./boards { Card }
 import ./geometry { picture_size }
-import ./grid { Side, Square, squares }
+import ./grid { Square, squares }
 import ./phrasebook { Subject }
 import ./piece { Piece }
 import ./poses { card_size }
@@ -56,12 +56,15 @@ pub view Cards(scene: Scene, on.pick: Square) {
       label={wording.complaint(card)}
       on.pick={on.pick(square)}
     >
-      <Face card={card} owner={scene.position.owners[square]}/>
+      <Face
+        card={card}
+        stamp={scene.position.owners[square].map(side => wording.stamp(scene.opponent, side))}
+      />
     </Piece>
   }
 }
 
-view Face(card: Card, owner: Side?) {
+view Face(card: Card, stamp: Text?) {
   <rect class="shadow" x="-93" y="-90" width={card_size} height={card_size} rx="8"/>
   <g class="face">
     <rect class="paper" x="-96" y="-96" width={card_size} height={card_size} rx="6"/>
@@ -77,15 +80,15 @@ view Face(card: Card, owner: Side?) {
         <text class="grievance" x="14" y="7">{grievance.name}</text>
       </g>
     }
-    if owner is some(side) {
-      <g transform="translate(66 64) rotate(-14)"><Seal side={side}/></g>
+    if stamp is some(word) {
+      <g transform="translate(66 64) rotate(-14)"><Seal word={word}/></g>
     }
   </g>
 }
 
-view Seal(side: Side) {
+view Seal(word: Str) {
   <g class="seal">
     <circle r="27"/>
-    <text y="4.5">{wording.stamp(side)}</text>
+    <text y="4.5">{word}</text>
   </g>
 }

@@ -2,14 +2,25 @@
 import widgets/dialog
 
 import ./grid { Side }
-import ./rival { Rank }
+import ./summit { Opponent }
 
-pub data Terms { rank: Rank, opener: Side }
+pub data Terms { opponent: Opponent, opener: Side }
 
-table reputation(rank: Rank) -> Str {
-  :attache    => "Takes a win if it's there, and never looks at your hand."
-  :consul     => "Blocks your threats and lays traps, but walks into them too."
-  :ambassador => "Never loses. A draw is an honor."
+const opponents: List<Opponent> = [
+  :computer(:attache), :computer(:consul), :computer(:ambassador), :friend,
+]
+
+fn title(opponent: Opponent) -> Text {
+  if opponent is :computer(rank) { "The {rank.title}" } else { "A friend" }
+}
+
+fn reputation(opponent: Opponent) -> Text {
+  match opponent {
+    :computer(:attache) => "Takes a win, but never notices a threat."
+    :computer(:consul) => "Blocks threats and lays traps, but falls for them too."
+    :computer(:ambassador) => "Never loses. A draw is an honor."
+    :friend => "Share this screen, with a board each. You are Blue."
+  }
 }
 
 pub view Invitation(last: Terms, on.begin: Terms, on.close) {
@@ -20,14 +31,14 @@ pub view Invitation(last: Terms, on.begin: Terms, on.close) {
       <h2 id="invitation-title">"Call a new summit"</h2>
       <fieldset>
         <legend>"Your rival"</legend>
-        for rank in Rank.all {
+        for opponent in opponents key title(opponent) {
           <Choice
             group="rival"
-            label="The {rank.title}"
-            is_chosen={@terms.rank == rank}
-            on.choose={@terms.rank = rank}
+            label={title(opponent)}
+            is_chosen={@terms.opponent == opponent}
+            on.choose={@terms.opponent = opponent}
           >
-            <small>{reputation(rank)}</small>
+            <small>{reputation(opponent)}</small>
           </Choice>
         }
       </fieldset>

@@ -13,7 +13,7 @@ pub view Piece(scene: Scene, square: Square, label: Str, on.pick, children: view
     role="button"
     tabindex={if @owner is none { 0 } else { -1 }}
     aria-label={label}
-    aria-description={@owner.map(side => wording.stamp(side))}
+    aria-description={@owner.map(side => wording.stamp(scene.opponent, side))}
     aria-disabled={not @is_open}
     class.open={@is_open}
     class.blue={@owner == Side.blue}

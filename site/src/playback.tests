@@ -95,6 +95,6 @@ test "leaving in the middle of a change goes back to the finished game" {
   expect tab.count(css(".ribbon")) == 9
   tab.click("Back to the table")
   wait(30s)
-  expect headline(tab) == "The Consul wins."
+  expect headline(tab) == "The Consul won!"
   expect tab.texts(css(".red .subject")) == ["garden is", "hotel is", "navy is"]
 }

@@ -1,9 +1,22 @@
 // What the picture has to show, whichever form it's in.
 import ./deal { Deal }
 import ./grid { Line, Position, Square, lines }
+import ./summit { Opponent, Summit }
 
-// `lit` has the sets that are picked out, while the rest of the board is dimmed.
-pub data Scene { deal: Deal, position: Position, lit: List<Line> = [], is_playable: Bool = false }
+pub data Scene {
+  deal: Deal,
+  opponent: Opponent,
+  position: Position,
+  // The sets that are picked out, while the rest of the board is dimmed.
+  lit: List<Line>,
+  is_playable: Bool = false,
+}
+
+// The summit as it stands, with any winning set lit.
+pub fn scene_of(summit: Summit) -> Scene {
+  position = summit.game.position
+  Scene { deal: summit.deal, opponent: summit.opponent, position, lit: position.full_lines() }
+}
 
 pub fn Scene.is_lit(self, square: Square) -> Bool { @lit.any(line => lines[line].has(square)) }
 

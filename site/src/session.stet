@@ -3,34 +3,47 @@ import router
 
 import ./deal { Deal, Number }
 import ./grid { Side, Square }
-import ./rival { Rank }
-import ./scene { Scene }
-import ./summit { Board, Summit }
+import ./scene { Scene, scene_of }
+import ./summit { Board, Opponent, Summit }
 
 const thinking_time = 1400ms
+const hand_over_time = 900ms
 
-pub var current = Summit(Deal(linked_number() else any_number()), :consul, :blue, :cards)
+pub var current = Summit(Deal(linked_number() else any_number()), :computer(:consul), :blue, :cards)
 
 fn linked_number() -> Number? { Number.of(try (try router.query("summit")).to_int()) }
 
 fn any_number() -> Number { 1 + Random.below(deal.last_number) }
 
 pub live picture = Scene {
-  deal: @current.deal,
-  position: @current.game.position,
-  lit: @current.game.position.full_lines(),
-  is_playable: not @current.game.is_over() and not @current.awaits_rival(),
+  ..scene_of(@current),
+  is_playable: not (@current.game.is_over() or @current.awaits_rival() or hand_over.running),
 }
 
 // Deals new boards, and leaves the person at whichever kind they had.
-pub fn begin(rank: Rank, opener: Side) {
-  @current = Summit(Deal(any_number()), rank, opener, @current.showing)
+pub fn begin(opponent: Opponent, opener: Side) {
+  hand_over.stop()
+  @current = Summit(Deal(any_number()), opponent, opener, @current.showing)
 }
 
-pub fn pick(square: Square) { _ = @current.pick(square) }
+pub fn pick(square: Square) {
+  if @current.pick(square) and @current.opponent == :friend and not @current.game.is_over() {
+    hand_over()
+  }
+}
 
 pub fn show(board: Board) {
-  if board != @current.showing { @current.swap_boards() }
+  if board == @current.showing { return }
+  hand_over.stop()
+  @current.swap_boards()
+}
+
+// Friends share the screen, so once one has seen their claim land, it turns to the other's board.
+action hand_over() {
+  restart if running
+
+  await sleep(hand_over_time)
+  @current.swap_boards()
 }
 
 task rival_thinks {

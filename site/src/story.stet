@@ -1,9 +1,9 @@
 // The interpreter's account of a finished summit, which shows one threat in all three forms.
 import ./blend { Form, form_of }
-import ./scene { Scene }
+import ./scene { Scene, scene_of }
 import ./summit { Board, Summit }
 import ./turning_point { Threat, TurningPoint }
-import ./wording { listed, piece_name, sentence, subject_of }
+import ./wording { listed, piece_name, sentence, called }
 
 pub data Chapter { title: Text, text: Text, form: Form, scene: Scene }
 
@@ -17,24 +17,23 @@ pub fn tell(summit: Summit) -> List<Chapter> {
   point = turning_point.find(summit.game) else return quiet_draw(summit)
   board = summit.made_on[point.move]
   facing = point.maker.other()
-  plain = Scene { deal: summit.deal, position: summit.game.position_after(point.move) }
+  plain = Scene { ..scene_of(summit), position: summit.game.position_after(point.move), lit: [] }
   lit = Scene { ..plain, lit: point.threats().map(threat => threat.line) }
   [
     Chapter {
       title: "Back to move {point.move + 1}",
-      text: sentence("{subject_of(summit, point.maker)} needed just one more")
-        + " Can you spot it?",
+      text: sentence("{called(summit, point.maker)} needed just one more") + " Can you spot it?",
       form: form_of(board),
       scene: plain,
     },
     Chapter {
-      title: "What {subject_of(summit, facing)} faced",
+      title: "What {called(summit, facing)} faced",
       text: "{the_threat(summit, point, board)} {the_answer(summit, point, board)}",
       form: form_of(board),
       scene: lit,
     },
     Chapter {
-      title: "What {subject_of(summit, point.maker)} saw",
+      title: "What {called(summit, point.maker)} saw",
       text: why_it_was_plain(summit, point.threat, board.other()),
       form: form_of(board.other()),
       scene: lit,
@@ -59,7 +58,7 @@ fn the_threat(summit: Summit, point: TurningPoint, board: Board) -> Text {
 }
 
 fn the_answer(summit: Summit, point: TurningPoint, board: Board) -> Text {
-  who = subject_of(summit, point.maker.other())
+  who = called(summit, point.maker.other())
   taken = piece_name(summit.deal, summit.game.moves[point.move], board)
   match point.fate {
     :missed => sentence("{who} took {taken} instead")
@@ -84,9 +83,8 @@ fn why_it_was_plain(summit: Summit, threat: Threat, board: Board) -> Text {
 }
 
 fn ending(summit: Summit) -> Chapter {
-  position = summit.game.position
   verdict = match summit.game.outcome() {
-    some(:won(side)) => sentence("{subject_of(summit, side)} got three in a row")
+    some(:won(side)) => sentence("{called(summit, side)} got three in a row")
     else => "Every line was blocked, as it tends to be in noughts and crosses."
   }
 
@@ -94,12 +92,12 @@ fn ending(summit: Summit) -> Chapter {
     title: "How it ended",
     text: "{verdict} Each line has its grievance at one end, and my translation at the other.",
     form: :grid,
-    scene: Scene { deal: summit.deal, position, lit: position.full_lines() },
+    scene: scene_of(summit),
   }
 }
 
 fn quiet_draw(summit: Summit) -> List<Chapter> {
-  scene = Scene { deal: summit.deal, position: summit.game.position }
+  scene = scene_of(summit)
   [
     Chapter {
       title: "Not one threat",

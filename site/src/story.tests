@@ -3,7 +3,7 @@ import ./grid { Square }
 
 // Plays summit 7 against the consul. Its grid is drawn in helpers.tests.
 fn played(board: Board, picks: [Square]) -> Summit {
-  var summit = Summit(Deal(7), :consul, :blue, board)
+  var summit = Summit(Deal(7), :computer(:consul), :blue, board)
   for square in picks {
     expect summit.pick(square)
     summit.let_rival_move()

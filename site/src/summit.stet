@@ -1,5 +1,5 @@
-// A summit is a game at a pair of boards. The person at the page is blue, and their rival is red
-// and sits at whichever board isn't showing.
+// A summit is a game at a pair of boards. Blue is a person. Red is either the computer, which
+// sits at whichever board isn't showing, or a friend who shares the screen.
 import random
 
 import ./deal { Deal }
@@ -14,9 +14,11 @@ pub table Board.other(self) -> Board {
   :map   => :cards
 }
 
+pub type Opponent = computer(Rank) | friend
+
 pub type Summit {
   pub readonly deal: Deal,
-  pub readonly rank: Rank,
+  pub readonly opponent: Opponent,
   pub readonly game: Game,
   pub readonly showing: Board,
   // For each move, the board that its maker was looking at.
@@ -24,8 +26,8 @@ pub type Summit {
 }
   claim @made_on.size == @game.moves.size
 
-pub fn Summit.new(deal: Deal, rank: Rank, opener: Side, showing: Board) -> Summit {
-  Summit { deal, rank, game: Game(opener), showing, made_on: [] }
+pub fn Summit.new(deal: Deal, opponent: Opponent, opener: Side, showing: Board) -> Summit {
+  Summit { deal, opponent, game: Game(opener), showing, made_on: [] }
 }
 
 pub fn Summit.swap_boards(edit self) {
@@ -34,12 +36,14 @@ pub fn Summit.swap_boards(edit self) {
   @showing = @showing.other()
 }
 
-pub fn Summit.awaits_rival(self) -> Bool { not @game.is_over() and @game.turn() == :red }
+pub fn Summit.awaits_rival(self) -> Bool {
+  @opponent != :friend and not @game.is_over() and @game.turn() == :red
+}
 
-// Makes the person's move, or returns false if they can't make it now.
+// Makes a person's move, or returns false if they can't make it now.
 pub fn Summit.pick(edit self, square: Square) -> Bool {
   claim result
-    == (old @game.turn() == :blue
+    == ((old @game.turn() == :blue or @opponent == :friend)
       and old @game.position.is_free(square)
       and not old @game.is_over())
   claim if result { @game.moves == old @game.moves + [square] } else { identical(self, old self) }
@@ -47,7 +51,7 @@ pub fn Summit.pick(edit self, square: Square) -> Bool {
   not @awaits_rival() and @play(square, @showing)
 }
 
-// Makes the rival's move, if it's their turn.
+// Makes the computer's move, if it's its turn.
 pub fn Summit.let_rival_move(edit self) {
   claim if old @awaits_rival() {
     @game.moves.size == old @game.moves.size + 1
@@ -56,8 +60,9 @@ pub fn Summit.let_rival_move(edit self) {
   }
 
   if not @awaits_rival() { return }
+  :computer(rank) = @opponent else return
   square =
-    rival.choose(@rank, @game.position, :red, luck(@deal.number, @game.moves.size)) else return
+    rival.choose(rank, @game.position, :red, luck(@deal.number, @game.moves.size)) else return
   _ = @play(square, @showing.other())
 }
 
@@ -72,7 +77,7 @@ fn Summit.play(edit self, square: Square, board: Board) -> Bool {
 
 // Two summits that differ only in which boards are showing, or have shown, get the same reply.
 pub proof fn rival_ignores_the_view(one: Summit, another: Summit) {
-  require one.deal.number == another.deal.number and one.rank == another.rank
+  require one.deal.number == another.deal.number and one.opponent == another.opponent
   require identical(one.game, another.game)
   claim identical(after_reply(one), after_reply(another))
 }

@@ -8,8 +8,8 @@ test "swapping boards at any time never changes the game" (
   opener: Side,
   steps: List<Step>,
 ) {
-  var restless = Summit(Deal(number), rank, opener, :cards)
-  var still = Summit(Deal(number), rank, opener, :map)
+  var restless = Summit(Deal(number), :computer(rank), opener, :cards)
+  var still = Summit(Deal(number), :computer(rank), opener, :map)
   for step in steps {
     match step {
       :pick(square) => expect restless.pick(square) == still.pick(square)
@@ -25,7 +25,7 @@ test "swapping boards at any time never changes the game" (
 }
 
 test "neither envoy can move out of turn" {
-  var summit = Summit(Deal(1), :ambassador, :blue, :cards)
+  var summit = Summit(Deal(1), :computer(:ambassador), :blue, :cards)
   summit.let_rival_move()
   expect summit.pick(0) and not summit.pick(1)
   summit.let_rival_move()
@@ -34,7 +34,7 @@ test "neither envoy can move out of turn" {
 }
 
 test "the rival always sits at the other board" {
-  var summit = Summit(Deal(1), :ambassador, :blue, :cards)
+  var summit = Summit(Deal(1), :computer(:ambassador), :blue, :cards)
   expect summit.pick(0)
   summit.let_rival_move()
   summit.swap_boards()
@@ -46,8 +46,15 @@ test "the rival always sits at the other board" {
 test "the rival's opening varies from one summit to the next" {
   var openings = Set<Square>()
   for number in 1..=60 {
-    openings.add(after_reply(Summit(Deal(number), :consul, :red, :cards)).moves[0])
+    openings.add(after_reply(Summit(Deal(number), :computer(:consul), :red, :cards)).moves[0])
   }
 
   expect openings.size == 9
+}
+
+test "a friend makes red's moves, and the computer makes none" {
+  var summit = Summit(Deal(1), :friend, :red, :cards)
+  summit.let_rival_move()
+  expect summit.pick(3) and summit.pick(4) and not summit.pick(4)
+  expect summit.game.position.holds(:red, 3) and summit.game.moves == [3, 4]
 }

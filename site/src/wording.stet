@@ -2,7 +2,7 @@
 import ./boards { Card, Road }
 import ./deal { Deal }
 import ./grid { Line, Side, Square, lines }
-import ./summit { Board, Summit }
+import ./summit { Board, Opponent, Summit }
 
 // Joins words as in "cold, late and damp".
 pub fn listed(words: [Text]) -> Text {
@@ -46,30 +46,39 @@ pub fn aside(summit: Summit) -> Text {
     :map => "Be as charming as you like. Your rival has cards, and hears only complaints."
   }
 
-  "{advice} Swap boards whenever you wish."
+  if summit.opponent == :friend {
+    "{advice} Look away while they play!"
+  } else {
+    "{advice} Swap boards whenever you wish."
+  }
 }
 
+// What a side is called in the minutes.
 pub fn name(summit: Summit, side: Side) -> Text {
-  if side == :blue { "You" } else { summit.rank.title }
+  match summit.opponent {
+    :computer(rank) => if side == :blue { "You" } else { rank.title }
+    :friend => if side == :blue { "Blue" } else { "Red" }
+  }
 }
 
-// How a side is referred to in the middle of a sentence.
-pub fn subject_of(summit: Summit, side: Side) -> Text {
-  if side == :blue { "you" } else { "the {summit.rank.title}" }
+// What a side is called in the middle of a sentence.
+pub fn called(summit: Summit, side: Side) -> Text {
+  if summit.opponent == :friend { return name(summit, side) }
+  if side == :blue { "you" } else { "the {name(summit, side)}" }
 }
 
 // The word that's stamped on what a side holds.
-pub table stamp(side: Side) -> Str {
-  :blue => "yours"
-  :red  => "theirs"
+pub fn stamp(opponent: Opponent, side: Side) -> Text {
+  if opponent == :friend { side.name } else if side == :blue { "yours" } else { "theirs" }
 }
 
 pub fn headline(summit: Summit) -> Text {
+  mover = called(summit, summit.game.turn())
   match summit.game.outcome() {
-    some(:won(:blue)) => "You win!"
-    some(:won(:red)) => "The {summit.rank.title} wins."
+    some(:won(side)) => "{capitalized(called(summit, side))} won!"
     some(:drawn) => "A diplomatic draw."
-    none if summit.awaits_rival() => "The {summit.rank.title} is thinking…"
+    none if summit.opponent == :friend => "{mover}'s move."
+    none if summit.awaits_rival() => "{capitalized(mover)} is thinking…"
     none => "Your move."
   }
 }
@@ -99,4 +108,6 @@ pub fn what_joins(deal: Deal, squares: [Square], line: Line, board: Board) -> Te
   }
 }
 
-pub fn sentence(words: Str) -> Text { "{words[..1].upper_ascii()}{words[1..]}." }
+pub fn sentence(words: Str) -> Text { "{capitalized(words)}." }
+
+fn capitalized(words: Str) -> Text { "{words[..1].upper_ascii()}{words[1..]}" }
