@@ -79,6 +79,9 @@ p, h1, h2, h3 { margin: 0; }
 
   .masthead h1 { font-size: 1.7rem; }
   .notes { contain: none; }
+
+  /* The story's words and its picture have to fit on the screen together. */
+  .summit:has(.narration) .masthead p { display: none; }
 }
 
 @media (prefers-reduced-motion: reduce) {

@@ -1,3 +1,4 @@
+import sim
 import test_tabs { css, open_tab, wait }
 
 import ./helpers { draw, headline, lose, open_summit, play_card, swap_to, win }
@@ -85,4 +86,28 @@ test "the rival makes the same replies on the map, and through swaps while it's 
   // These are the railway, the speech, the hotel and the weather, as in `draw`.
   expect tab.texts(css(".red .road-name"))
     == ["Marvel Mile", "Eloquent Row", "Palace Parade", "Halcyon Drive"]
+}
+
+test "the page fits a phone, with the story's words and picture both in view" {
+  tab = open_summit()
+  tab.resize(360, 780)
+  tab.set_frame_rate(10)
+  lose(tab)
+  expect not tab.overflows_horizontally(css("html"))
+  tab.click("Reveal what happened")
+  tab.click(css("[role=tab]:nth-child(3)"))
+  (words, picture) = (tab.bounding_box(css(".narration")), tab.bounding_box(css(".stage")))
+  expect picture.y + picture.height - words.y < 640.0
+  expect not tab.overflows_horizontally(css("html"))
+}
+
+test "nothing that's clicked or pressed at random breaks the page" {
+  set_time_limit(120s)
+
+  simulate(only: [], () => {
+    tab = open_summit()
+    tab.set_frame_rate(5)
+    if Sim.below(2) == 0 { lose(tab) }
+    tab.run_random_steps(30)
+  })
 }

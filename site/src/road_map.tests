@@ -1,6 +1,6 @@
-import test_tabs { css, wait }
+import test_tabs { BrowserTab, css }
 
-import ./helpers { headline, open_summit, play_card, play_road, swap_to }
+import ./helpers { open_summit, play_card, play_road, swap_to }
 
 with test_tabs
 
@@ -31,4 +31,22 @@ test "each road is drawn through the towns that it says it serves, and no others
       expect outline.contains(spot) == tab.name_of(css(".tint-{square}")).contains(name)
     }
   }
+}
+
+test "a click claims the road that's under it, and a click on a town or a field claims none" {
+  tab = open_summit()
+  swap_to(tab, "Compliments")
+  click_at(tab, 413.0, 335.0)  // Restful Green.
+  click_at(tab, 160.0, 330.0)  // Between Marvel Mile and Majestic Mall.
+  expect tab.count(css(".road-piece.open")) == 9
+  click_at(tab, 83.0, 400.0)
+  expect tab.texts(css(".blue .road-name")) == ["Marvel Mile"]
+}
+
+// Clicks at a point that's given in the picture's own units.
+fn click_at(tab: BrowserTab, x: F64, y: F64) {
+  scale = tab.bounding_box(css(".stage")).width / 720.0
+  tab.point_at(css(".stage"), x * scale, y * scale)
+  tab.pointer_down()
+  tab.pointer_up()
 }
