@@ -1,4 +1,3 @@
-import sim
 import test_tabs { css, open_tab, wait }
 
 import ./helpers { draw, headline, lose, open_summit, play_card, swap_to, win }
@@ -104,10 +103,12 @@ test "the page fits a phone, with the story's words and picture both in view" {
 test "nothing that's clicked or pressed at random breaks the page" {
   set_time_limit(120s)
 
-  simulate(only: [], () => {
-    tab = open_summit()
-    tab.set_frame_rate(5)
-    if Sim.below(2) == 0 { lose(tab) }
-    tab.run_random_steps(30)
-  })
+  // The random steps are the same on every run, so each of these starts them somewhere else.
+  tab = open_summit()
+  tab.set_frame_rate(5)
+  start = each("cards", "map", "ending", "story")
+  if start == "map" { swap_to(tab, "Compliments") }
+  if start == "ending" or start == "story" { lose(tab) }
+  if start == "story" { tab.click("Reveal what happened") }
+  tab.run_random_steps(30)
 }
