@@ -8,7 +8,7 @@
   --font-sans: var(--font-serif);
   --font-heading: var(--font-serif);
   --font-size: 17px;
-  --secondary: light-dark(#e9ddbf, #37332a);
+  --secondary: light-dark(#eee3c8, #37332a);
   --note: light-dark(#fffcf3, #2b2821);
   --rule: light-dark(#cdbf9f, #4a4436);
 

@@ -67,6 +67,7 @@ pub fn Summit.let_rival_move(edit self) {
 }
 
 // Luck is fixed by the summit and the move, so nothing else that happens on the page can use it up.
+// Every number of choices from 1 to 9 divides 2520, so no choice is favored.
 fn luck(number: Int, move: Int) -> Size { random.stream(number, move).below(2520) }
 
 fn Summit.play(edit self, square: Square, board: Board) -> Bool {
