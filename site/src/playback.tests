@@ -72,6 +72,8 @@ test "the same threat is drawn on the cards, the map and the grid" {
 test "the last chapter shows the whole game on the grid" {
   tab = watch_a_loss()
   turn_to_chapter(tab, 5)
+  expect tab.attribute(css(".tile", showing: "garden"), "transform") == "translate(550.0 170.0)"
+  expect tab.attribute(css(".tile", showing: "coffee"), "transform") == "translate(360.0 550.0)"
   expect tab.texts(css(".tile:has(circle.mark) .typed")) == ["parrot", "railway", "coffee"]
   expect tab.texts(css(".tile:has(path.mark) .typed")) == ["garden", "hotel", "navy"]
   expect tab.texts(css(".line .typed"))
@@ -93,8 +95,20 @@ test "leaving in the middle of a change goes back to the finished game" {
   tab = watch_a_loss()
   wait(14s)  // The third chapter starts after 13.2 seconds.
   expect tab.count(css(".ribbon")) == 9
+  expect tab.count(css(".tint-2.red, .tint-5.red")) == 2 and tab.count(css(".red .ribbon")) == 2
   tab.click("Back to the table")
   wait(30s)
   expect headline(tab) == "The Consul won!"
   expect tab.texts(css(".red .subject")) == ["garden is", "hotel is", "navy is"]
+}
+
+test "each gold tag lies over the word that it picks out" {
+  tab = open_summit()
+  lose(tab)
+  tags = tab.bounding_boxes(css(".tag text"))
+  words = tab.bounding_boxes(css(".grievance", text: "ancient"))
+  expect tags.size == 3 and words.size == 3
+  for word in words {
+    expect tags.any(tag => tag.x.is_near(word.x, 3.0) and tag.y.is_near(word.y, 3.0))
+  }
 }

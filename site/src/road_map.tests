@@ -1,5 +1,7 @@
 import test_tabs { BrowserTab, css }
 
+import ./deal { Deal }
+import ./geometry { point }
 import ./helpers { open_summit, play_card, play_road, swap_to }
 
 with test_tabs
@@ -49,4 +51,17 @@ fn click_at(tab: BrowserTab, x: F64, y: F64) {
   tab.point_at(css(".stage"), x * scale, y * scale)
   tab.pointer_down()
   tab.pointer_up()
+}
+
+test "each road's name is drawn at the spot that its plan keeps clear" {
+  tab = open_summit()
+  swap_to(tab, "Compliments")
+  deal = Deal(7)
+  stage = tab.bounding_box(css(".stage"))
+  for square, name in tab.bounding_boxes(css(".road-name")) {
+    middle = point(name.x + name.width / 2.0 - stage.x, name.y + name.height / 2.0 - stage.y)
+    path = deal.road_path(square)
+    planned = point_along(path, length(path) * deal.plan.routes[square].name_at)
+    expect planned.distance_to(middle * (720.0 / stage.width)) < 12.0
+  }
 }

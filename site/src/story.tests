@@ -61,3 +61,12 @@ test "a draw tells of a block" {
       + " You took it just in time."
   expect chapters[4].text.starts_with("Every line was blocked")
 }
+
+test "a draw without a threat still shows all three boards" {
+  var summit = Summit(Deal(7), :friend, :blue, :map)
+  for square in [0, 1, 2, 3, 7, 8, 5, 4, 6] { expect summit.pick(square) }
+  chapters = tell(summit)
+  expect chapters[0].title == "Not one threat"
+  expect chapters.map(chapter => chapter.form) == [:map, :cards, :grid, :grid]
+  expect chapters.all(chapter => chapter.scene.lit.is_empty())
+}
