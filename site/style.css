@@ -8,7 +8,7 @@
   --font-sans: var(--font-serif);
   --font-heading: var(--font-serif);
   --font-size: 17px;
-  --secondary: light-dark(#eee3c8, #37332a);
+  --secondary: light-dark(#f1e8d2, #2e2b23);
   --note: light-dark(#fffcf3, #2b2821);
   --rule: light-dark(#cdbf9f, #4a4436);
 
@@ -22,6 +22,7 @@
 
 html, body { background: light-dark(#f6efdf, #1b1915); }
 p, h1, h2, h3 { margin: 0; }
+.summit button:not(.primary, .ghost, [role="tab"]) { border: 1px solid var(--rule); }
 
 .blue { --side: #24559c; --side-tint: #dbe7f8; --on-side: #fff; }
 .red { --side: #ad2f27; --side-tint: #f9ddd6; --on-side: #fff; }

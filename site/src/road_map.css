@@ -26,9 +26,9 @@
 .houses { fill: #fff; }
 .roofs { fill: #d9975b; }
 .marked .wall { fill: var(--gold); }
-.beacon { fill: var(--gold); stroke: var(--gold); stroke-width: 14; animation: beacon 1.4s ease-out infinite; }
+.beacon { fill: var(--gold); animation: beacon 1.4s ease-out infinite; }
 
-@keyframes beacon { to { stroke-width: 70; stroke-opacity: 0; } }
+@keyframes beacon { to { transform: scale(2); opacity: 0; } }
 
 .town-name {
   fill: var(--ink);

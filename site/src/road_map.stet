@@ -66,7 +66,7 @@ fn heads_left(path: [Point], at: F64) -> Bool {
 
 view TownMark(town: Town, site: Site, is_marked: Bool) {
   <g class="town" class.marked={is_marked} transform="translate({site.at.svg()})">
-    if is_marked { <circle class="beacon" r="28"/> }
+    if is_marked { <circle class="beacon" r="35"/> }
     <circle class="wall" r="26"/>
     <path class="houses" d="M -15 11 V -1 H -4 V -8 H 4 V 2 H 15 V 11 Z M -4 11 V -1 M 4 11 V 2"/>
     <path class="roofs" d="M -17 -1 l 7 -8 l 7 8 Z M -6 -8 l 6 -11 l 6 11 Z M 3 2 l 7 -7 l 7 7 Z"/>
