@@ -11,10 +11,18 @@ pub data Card { subject: Subject, grievances: List<Grievance> }
 pub data Road { subject: Subject, towns: List<Town> }
 
 pub fn share_a_grievance(a: Card, b: Card, c: Card) -> Bool {
+  claim result == any grievance: Grievance {
+    a.grievances.has(grievance) and b.grievances.has(grievance) and c.grievances.has(grievance)
+  }
+
   a.grievances.any(grievance => b.grievances.has(grievance) and c.grievances.has(grievance))
 }
 
 pub fn meet_at_a_town(a: Road, b: Road, c: Road) -> Bool {
+  claim result == any town: Town {
+    a.towns.has(town) and b.towns.has(town) and c.towns.has(town)
+  }
+
   a.towns.any(town => b.towns.has(town) and c.towns.has(town))
 }
 

@@ -22,12 +22,23 @@ fn side_at(opener: Side, move: Int) -> Side {
   if move % 2 == 0 { opener } else { opener.other() }
 }
 
-pub fn Game.new(opener: Side) -> Game { Game { opener, moves: [], position: Position {} } }
+pub fn Game.new(opener: Side) -> Game {
+  claim result.opener == opener and result.moves.is_empty()
+
+  Game { opener, moves: [], position: Position {} }
+}
 
 // The side that makes a move, counting the moves from 0.
 pub fn Game.mover(self, move: Int) -> Side { side_at(@opener, move) }
 
 pub fn Game.turn(self) -> Side { @mover(@moves.size) }
+
+// Game's own claims go by `side_at`, as its code does, so they'd miss a slip in that.
+pub proof fn turns_alternate(game: Game, move: Size) {
+  claim game.mover(0) == game.opener and game.mover(move + 1) != game.mover(move)
+  claim game.turn() == game.mover(game.moves.size)
+  claim if move < game.moves.size { game.position.owners[game.moves[move]] == game.mover(move) }
+}
 
 pub fn Game.outcome(self) -> Outcome? {
   claim every side: Side { (result == Outcome.won(side)) == @position.has_won(side) }
@@ -44,7 +55,14 @@ pub fn Game.outcome(self) -> Outcome? {
   if @position.owners.all(owner => owner is not none) { :drawn } else { none }
 }
 
-pub fn Game.is_over(self) -> Bool { @outcome() is not none }
+pub fn Game.is_over(self) -> Bool {
+  claim result
+    == (@position.has_won(:blue)
+      or @position.has_won(:red)
+      or every square: Square { not @position.is_free(square) })
+
+  @outcome() is not none
+}
 
 // Takes a square for the side whose turn it is, or returns false if that isn't allowed.
 pub fn Game.play(edit self, square: Square) -> Bool {

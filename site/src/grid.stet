@@ -26,6 +26,8 @@ pub table Side.other(self) -> Side {
   :red  => :blue
 }
 
+claim every side: Side { side.other() != side }
+
 pub fn are_different(a: Square, b: Square, c: Square) -> Bool { a != b and b != c and a != c }
 
 // Whether these are the three squares of one line, in any order.
@@ -48,6 +50,10 @@ pub fn Position.holds(self, side: Side, square: Square) -> Bool { @owners[square
 pub fn Position.free_squares(self) -> List<Square> { squares.filter(square => @is_free(square)) }
 
 pub fn Position.after(self, side: Side, square: Square) -> Position {
+  claim every each: Square {
+    result.owners[each] == if each == square { some(side) } else { @owners[each] }
+  }
+
   var owners = @owners
   owners[square] = side
   Position { owners }
@@ -68,10 +74,26 @@ pub fn Position.has_won(self, side: Side) -> Bool {
 
 // Whether this square is free, and `side` would have won after taking it.
 pub fn Position.wins_with(self, side: Side, square: Square) -> Bool {
+  // Short of having won already, it takes two other squares that are in line with this one.
+  claim if not @has_won(side) {
+    result
+      == (@owners[square] is none and any a: Square {
+        any b: Square {
+          @owners[a] == side and @owners[b] == side and are_in_line(a, b, square)
+        }
+      })
+  }
+
   @is_free(square) and @after(side, square).has_won(side)
 }
 
 // The lines that one side holds all of.
 pub fn Position.full_lines(self) -> List<Line> {
+  claim every line: Line {
+    result.has(line) == any side: Side {
+      every square in lines[line] { @owners[square] == side }
+    }
+  }
+
   line_numbers.filter(line => @holds_line(:blue, line) or @holds_line(:red, line))
 }

@@ -55,7 +55,7 @@ claim every a: Grievance {
 }
 
 claim every a: Town {
-  every b: Town { a == b or a.title != b.title }
+  every b: Town { a == b or (a.title != b.title and a.virtue != b.virtue) }
 }
 
 claim every a: Subject {
