@@ -24,6 +24,11 @@ pub fn play_road(tab: BrowserTab, name: Str) {
   wait(2s)
 }
 
+// The number of the summit that's on the page.
+pub fn number_of(tab: BrowserTab) -> Int {
+  tab.address().replace("/?summit=", "").to_int() else panic("there's no number")
+}
+
 pub fn swap_to(tab: BrowserTab, board: Str) {
   tab.click(board)
   wait(2s)

@@ -11,6 +11,8 @@ pub table Rank | title: Str   | plans: Int | fears: Int {
 
 // Chooses a square for `side`, with `luck` to settle ties.
 pub fn choose(rank: Rank, position: Position, side: Side, luck: Size) -> Square? {
+  claim terminates
+  claim never panics except ["deep recursion"]
   claim (result is none) == every square: Square { not position.is_free(square) }
   claim if result is some(chosen) { position.is_free(chosen) }
 

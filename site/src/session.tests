@@ -1,6 +1,7 @@
 import test_tabs { BrowserTab, css, wait }
 
-import ./helpers { headline, open_summit }
+import ./helpers { headline, number_of, open_summit }
+import ./rival { Rank }
 
 with test_tabs
 
@@ -16,8 +17,7 @@ fn open_with_a_friend() -> BrowserTab {
 fn road(square: Square) -> Text { css(".road-piece.tint-{square}") }
 
 fn card(tab: BrowserTab, square: Square) -> Text {
-  number = tab.address().replace("/?summit=", "").to_int() else panic("there's no number")
-  css(".card-piece", showing: Deal(number).boards.cards[square].subject.name)
+  css(".card-piece", showing: Deal(number_of(tab)).boards.cards[square].subject.name)
 }
 
 fn claim_piece(tab: BrowserTab, piece: Str) {
@@ -64,4 +64,38 @@ test "a new summit isn't swapped by the last one's move" {
   tab.click("Begin")
   wait(4s)
   expect tab.count(css(".card-piece.open")) == 9
+}
+
+// Blue always takes the last square that's free.
+fn game_against(rank: Rank, opener: Side, number: Number) -> List<Square> {
+  var summit = Summit(Deal(number), :computer(rank), opener, :cards)
+  summit.let_rival_move()
+  while summit.game.position.free_squares().last() is some(square) and summit.pick(square) {
+    summit.let_rival_move()
+  }
+
+  summit.game.moves
+}
+
+test "the page plays every move of the rival that was chosen" {
+  (rank, opener) = (each(Rank.attache, Rank.consul, Rank.ambassador), each(Side.blue, Side.red))
+  tab = open_summit()
+  tab.click("New summit")
+  tab.click("The {rank.title}")
+  if opener == :red { tab.click("Your rival") }
+  tab.click("Begin")
+  wait(2s)
+
+  // No other rank would play this game, so a stand-in would show.
+  moves = game_against(rank, opener, number_of(tab))
+  expect Rank.all.filter(it => game_against(it, opener, number_of(tab)) == moves) == [rank]
+
+  for move, square in moves {
+    is_blues = (move % 2 == 0) == (opener == :blue)
+    if is_blues { claim_piece(tab, card(tab, square)) }
+    stamp = tab.attribute(card(tab, square), "aria-description")
+    expect stamp == if is_blues { "yours" } else { "theirs" }
+  }
+
+  expect tab.is_visible("Reveal what happened")
 }

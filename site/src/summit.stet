@@ -14,6 +14,8 @@ pub table Board.other(self) -> Board {
   :map   => :cards
 }
 
+claim every board: Board { board.other() != board }
+
 pub type Opponent = computer(Rank) | friend
 
 pub type Summit {
@@ -27,6 +29,9 @@ pub type Summit {
   claim @made_on.size == @game.moves.size
 
 pub fn Summit.new(deal: Deal, opponent: Opponent, opener: Side, showing: Board) -> Summit {
+  claim identical(result.deal, deal) and result.opponent == opponent and result.showing == showing
+  claim result.game.opener == opener and result.game.moves.is_empty()
+
   Summit { deal, opponent, game: Game(opener), showing, made_on: [] }
 }
 
@@ -37,6 +42,8 @@ pub fn Summit.swap_boards(edit self) {
 }
 
 pub fn Summit.awaits_rival(self) -> Bool {
+  claim result == (@opponent is :computer(_) and @game.turn() == :red and @game.outcome() is none)
+
   @opponent != :friend and not @game.is_over() and @game.turn() == :red
 }
 
@@ -46,17 +53,24 @@ pub fn Summit.pick(edit self, square: Square) -> Bool {
     == ((old @game.turn() == :blue or @opponent == :friend)
       and old @game.position.is_free(square)
       and not old @game.is_over())
-  claim if result { @game.moves == old @game.moves + [square] } else { identical(self, old self) }
+  claim if result {
+    is_one_move_on(self, old self, square, old @showing)
+  } else {
+    identical(self, old self)
+  }
 
   not @awaits_rival() and @play(square, @showing)
 }
 
 // Makes the computer's move, if it's its turn.
 pub fn Summit.let_rival_move(edit self) {
-  claim if old @awaits_rival() {
-    @game.moves.size == old @game.moves.size + 1
-  } else {
-    identical(self, old self)
+  claim if not old @awaits_rival() { identical(self, old self) }
+
+  // It's the move of the rank that was invited, and it's made on the board that isn't showing.
+  claim if old @awaits_rival() and @opponent is :computer(rank) {
+    rival.choose(rank, old @game.position, :red, luck(@deal.number, old @game.moves.size))
+        is some(square)
+      and is_one_move_on(self, old self, square, old @showing.other())
   }
 
   if not @awaits_rival() { return }
@@ -64,6 +78,16 @@ pub fn Summit.let_rival_move(edit self) {
   square =
     rival.choose(rank, @game.position, :red, luck(@deal.number, @game.moves.size)) else return
   _ = @play(square, @showing.other())
+}
+
+// The square was claimed on that board, and nothing else has changed.
+spec fn is_one_move_on(after: Summit, before: Summit, square: Square, board: Board) -> Bool {
+  after.game.moves == before.game.moves + [square]
+    and after.made_on == before.made_on + [board]
+    and after.game.opener == before.game.opener
+    and after.opponent == before.opponent
+    and after.showing == before.showing
+    and identical(after.deal, before.deal)
 }
 
 // Luck is fixed by the summit and the move, so nothing else that happens on the page can use it up.

@@ -1,4 +1,5 @@
 import ./deal { Number }
+import ./grid { Position, squares }
 
 type Step = pick(Square) | reply | swap
 
@@ -57,4 +58,55 @@ test "a friend makes red's moves, and the computer makes none" {
   summit.let_rival_move()
   expect summit.pick(3) and summit.pick(4) and not summit.pick(4)
   expect summit.game.position.holds(:red, 3) and summit.game.moves == [3, 4]
+}
+
+// Every game that a person can play against the computer from here, to its end.
+fn endings(start: Summit) -> List<Game> {
+  var summit = start
+  summit.let_rival_move()
+  if summit.game.is_over() { return [summit.game] }
+
+  summit.game.position.free_squares().flat_map(square => {
+    var next = copy summit
+    expect next.pick(square)
+    endings(next)
+  })
+}
+
+fn games_against(rank: Rank, opener: Side) -> List<Game> {
+  numbers: List<Number> = [1, 2, 3, 7, 9999]
+  numbers.flat_map(number => endings(Summit(Deal(number), :computer(rank), opener, :cards)))
+}
+
+// Whether red, with no win of its own to take, ever left blue's only threat open.
+fn overlooks_a_threat(game: Game) -> Bool {
+  for move, square in game.moves {
+    before = game.position_after(move)
+    threats = before.free_squares().filter(it => before.wins_with(:blue, it))
+    is_exposed = game.mover(move) == :red and not before.wins_with(:red, square)
+    if is_exposed and threats.size == 1 and not threats.has(square) { return true }
+  }
+
+  false
+}
+
+test "the rank that was invited is the one that plays, to the end of every game" {
+  (rank, opener) = (each(Rank.attache, Rank.consul, Rank.ambassador), each(Side.blue, Side.red))
+  games = games_against(rank, opener)
+  expect games.any(overlooks_a_threat) == (rank == :attache)
+  expect games.any(game => game.position.has_won(:blue)) == (rank != :ambassador)
+
+  var replies = Set<(Position, Square)>()
+  for game in games {
+    for move, square in game.moves {
+      if game.mover(move) == :red { replies.add((game.position_after(move), square)) }
+    }
+  }
+
+  for (position, square) in replies { expect could_choose(rank, position, square) }
+}
+
+// There are at most nine choices, so nine lucks reach them all.
+fn could_choose(rank: Rank, position: Position, square: Square) -> Bool {
+  squares.any(luck => rival.choose(rank, position, :red, luck) == square)
 }
