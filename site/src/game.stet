@@ -23,7 +23,7 @@ fn side_at(opener: Side, move: Int) -> Side {
 }
 
 pub fn Game.new(opener: Side) -> Game {
-  claim result.opener == opener and result.moves.is_empty()
+  claim result.opener == opener and result.moves.is_empty() and result.position == Position {}
 
   Game { opener, moves: [], position: Position {} }
 }
@@ -68,6 +68,7 @@ pub fn Game.is_over(self) -> Bool {
 pub fn Game.play(edit self, square: Square) -> Bool {
   claim result == (old @position.is_free(square) and not old @is_over())
   claim if result { @moves == old @moves + [square] and @opener == old @opener }
+  claim if result { @position == old @position.after(@turn(), square) }
   claim if not result { identical(self, old self) }
 
   if @is_over() or not @position.is_free(square) { return false }

@@ -47,7 +47,11 @@ pub fn Position.is_free(self, square: Square) -> Bool { @owners[square] is none 
 
 pub fn Position.holds(self, side: Side, square: Square) -> Bool { @owners[square] == side }
 
-pub fn Position.free_squares(self) -> List<Square> { squares.filter(square => @is_free(square)) }
+pub fn Position.free_squares(self) -> List<Square> {
+  claim every square: Square { result.has(square) == @is_free(square) }
+
+  squares.filter(square => @is_free(square))
+}
 
 pub fn Position.after(self, side: Side, square: Square) -> Position {
   claim every each: Square {

@@ -3,6 +3,7 @@
 import random
 
 import ./deal { Deal }
+import ./foresight { has_sure_win, is_doomed }
 import ./game { Game }
 import ./grid { Side, Square }
 import ./rival { Rank }
@@ -27,11 +28,24 @@ pub type Summit {
   pub readonly made_on: List<Board>,
 }
   claim @made_on.size == @game.moves.size
+  // The ambassador never loses, and never stands where it could be made to.
+  claim if @opponent == :computer(:ambassador) {
+    not @game.position.has_won(:blue) and is_red_safe(@game)
+  }
+
+spec fn is_red_safe(game: Game) -> Bool {
+  if game.position.has_won(:red) { return true }
+  match game.turn() {
+    :blue => not has_sure_win(game.position, :blue)
+    :red => not is_doomed(game.position, :red)
+  }
+}
 
 pub fn Summit.new(deal: Deal, opponent: Opponent, opener: Side, showing: Board) -> Summit {
   claim identical(result.deal, deal) and result.opponent == opponent and result.showing == showing
   claim result.game.opener == opener and result.game.moves.is_empty()
 
+  proof rival.red_starts_safe()
   Summit { deal, opponent, game: Game(opener), showing, made_on: [] }
 }
 
@@ -95,6 +109,10 @@ spec fn is_one_move_on(after: Summit, before: Summit, square: Square, board: Boa
 fn luck(number: Int, move: Int) -> Size { random.stream(number, move).below(2520) }
 
 fn Summit.play(edit self, square: Square, board: Board) -> Bool {
+  proved require if @opponent == :computer(:ambassador) and @awaits_rival() {
+    foresight.is_safe(@game.position, :red, square)
+  }
+
   if not @game.play(square) { return false }
   @made_on.push(board)
   true
