@@ -1,6 +1,6 @@
 import ./geometry { clearance }
 
-// Deal panics if its boards fail the check.
+// Deal panics if its boards or their labels fail the check.
 test "every number deals a pair that passes the check" {
   set_time_limit(120s)
 
@@ -43,4 +43,52 @@ fn sorted_three(a: Square, b: Square, c: Square) -> [Square; 3] {
   var three = [a, b, c]
   three.sort()
   three
+}
+
+// atlas.tests checks each plan's own routes, so this carries that over to every map that's drawn.
+test "every number's roads are drawn just as a plan in the atlas has them" {
+  set_time_limit(120s)
+
+  for number in 1..=last_number {
+    deal = Deal(number)
+    expect atlas.plans.has(deal.plan)
+    for square, route in deal.plan.routes {
+      stops = route.stops.map(line => deal.plan.sites[line].at)
+      expect deal.road_path(square) == curve_through(stops, route.bend)
+      expect deal.boards.cards[square].grievances.size == stops.size
+    }
+  }
+}
+
+test "grievances that are filed under the wrong lines are refused" {
+  deal = Deal(7)
+  expect is_described(deal.grievances, deal.plan, deal.boards)
+  expect not is_described(deal.grievances[..7], deal.plan, deal.boards)
+  for one in 0..8 {
+    for another in 0..one {
+      var swapped = copy deal.grievances
+      swapped.swap(one, another)
+      expect not is_described(swapped, deal.plan, deal.boards)
+    }
+  }
+}
+
+test "a plan that the roads weren't made from is refused" {
+  deal = Deal(7)
+  var plan = copy deal.plan
+  plan.routes[each(0..9)].stops.reverse()
+  expect not is_described(deal.grievances, plan, deal.boards)
+}
+
+test "a word that wins nothing passes `verify`, but is refused for having no translation" {
+  deal = Deal(7)
+  var draft = Draft { cards: deal.boards.cards, roads: deal.boards.roads }
+  square = each(0..9)
+  if each(true, false) {
+    draft.cards[square].grievances.push(:greasy)
+  } else {
+    draft.roads[square].towns.push(:glossy_spa)
+  }
+
+  expect not is_described(deal.grievances, deal.plan, try boards.verify(draft))
 }
