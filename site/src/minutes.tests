@@ -22,3 +22,40 @@ test "every move is minuted as it was said and heard, with the newest first" {
     "Consul heard How shapely, dewy and unhurried is Phoenix Road!",
   ]
 }
+
+// Each square's card and road in summit 7, and what's said in claiming them.
+const phrases: List<(Text, Text, Text, Text)> = [
+  ("parrot", "lumpy, damp and late", "Phoenix Road", "shapely, dewy and unhurried"),
+  ("railway", "loud and late", "Marvel Mile", "lively and unhurried"),
+  ("garden", "late, dull and ancient", "Eden Walk", "unhurried, restful and timeless"),
+  ("castle", "lumpy and smelly", "Majestic Mall", "shapely and fragrant"),
+  ("speech", "loud, dull, smelly and damp", "Eloquent Row", "lively, restful, fragrant and dewy"),
+  ("hotel", "smelly and ancient", "Palace Parade", "fragrant and timeless"),
+  ("weather", "lumpy, dull and wobbly", "Halcyon Drive", "shapely, restful and nimble"),
+  ("coffee", "loud and wobbly", "Nectar Street", "lively and nimble"),
+  ("navy", "damp, ancient and wobbly", "Gallant Quay", "dewy, timeless and nimble"),
+]
+
+test "each card is heard as its own road, and claims it" {
+  (subject, grievances, road, virtues) = phrases[each(0..9)]
+  tab = open_summit()
+  tab.set_frame_rate(5)
+  tab.click("Your {subject} is {grievances}")
+  expect tab.texts(css(".minutes li p"))
+    == ["You said Your {subject} is {grievances}.", "Consul heard How {virtues} is {road}!"]
+  swap_to(tab, "Compliments")
+  expect tab.texts(css(".blue .road-name")) == [road]
+}
+
+test "each road is heard as its own card, and claims it" {
+  (subject, grievances, road, virtues) = phrases[each(0..9)]
+  tab = open_summit()
+  tab.set_frame_rate(5)
+  swap_to(tab, "Compliments")
+  tab.press_in(css(".road-piece", showing: road), "enter")
+  expect tab.texts(css(".minutes li p"))
+    == ["You said How {virtues} is {road}!", "Consul heard Your {subject} is {grievances}."]
+  swap_to(tab, "Complaints")
+  expect tab.texts(css(".blue .subject")) == ["{subject} is"]
+  expect tab.texts(css(".blue .grievance")).join(", ") == grievances.replace(" and ", ", ")
+}

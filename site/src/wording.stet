@@ -2,6 +2,7 @@
 import ./boards { Card, Road }
 import ./deal { Deal }
 import ./grid { Line, Side, Square, lines }
+import ./phrasebook { Grievance, Town }
 import ./summit { Board, Opponent, Summit }
 
 // Joins words as in "cold, late and damp".
@@ -16,6 +17,12 @@ pub fn complaint(card: Card) -> Text {
 
 // What's said in claiming a square, in the language of one board.
 pub fn speech(deal: Deal, square: Square, board: Board) -> Text {
+  // Each board's words name the counterpart of that square's piece on the other board.
+  claim match board {
+    :cards => result.starts_with("Your {deal.boards.roads[square].subject.name} is ")
+    :map => result.ends_with(" is {deal.boards.cards[square].subject.road_name}!")
+  }
+
   card = deal.boards.cards[square]
 
   // The virtues go in the card's order, so that each can be matched with its grievance.
@@ -92,6 +99,11 @@ pub fn explanation(summit: Summit) -> Text {
 }
 
 pub fn piece_name(deal: Deal, square: Square, board: Board) -> Text {
+  claim match board {
+    :cards => result == "the {deal.boards.roads[square].subject.name}"
+    :map => result == deal.boards.cards[square].subject.road_name
+  }
+
   match board {
     :cards => "the {deal.boards.cards[square].subject.name}"
     :map => deal.boards.roads[square].subject.road_name
@@ -100,6 +112,20 @@ pub fn piece_name(deal: Deal, square: Square, board: Board) -> Text {
 
 // Says what two or three squares of a line have in common on one board.
 pub fn what_joins(deal: Deal, squares: [Square], line: Line, board: Board) -> Text {
+  // It ends on a grievance that's really on all those cards, or a town on all those roads.
+  claim if every square in squares { lines[line].has(square) } {
+    match board {
+      :cards => any grievance: Grievance {
+        result.ends_with(" {grievance.name}")
+          and every square in squares { deal.boards.cards[square].grievances.has(grievance) }
+      }
+      :map => any town: Town {
+        result.ends_with(" {town.title}")
+          and every square in squares { deal.boards.roads[square].towns.has(town) }
+      }
+    }
+  }
+
   names = listed(squares.map(square => piece_name(deal, square, board)))
   all = if squares.size == 2 { "both" } else { "all" }
   match board {
