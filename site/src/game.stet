@@ -1,5 +1,5 @@
 // One game, told in squares, so that it belongs to neither board.
-import ./grid { Position, Side, Square }
+import ./grid { Line, Position, Side, Square, lines }
 
 pub type Outcome = won(Side) | drawn
 
@@ -17,6 +17,12 @@ pub type Game {
   }
   // There are never two winners.
   claim not (@position.has_won(:blue) and @position.has_won(:red))
+  // A win ends the game, so any full line has the last move in it.
+  claim every side: Side {
+    every line: Line {
+      if @position.holds_line(side, line) { @moves.last() is some(last) and lines[line].has(last) }
+    }
+  }
 
 fn side_at(opener: Side, move: Int) -> Side {
   if move % 2 == 0 { opener } else { opener.other() }
@@ -79,7 +85,20 @@ pub fn Game.play(edit self, square: Square) -> Bool {
 
 // The position as it stood once this many moves had been made.
 pub fn Game.position_after(self, move_count: Int) -> Position {
+  require 0 <= move_count <= @moves.size
+  claim every square: Square {
+    result.owners[square]
+      == if @moves[..move_count].has(square) { @position.owners[square] } else { none }
+  }
+
   var position = Position {}
-  for i, square in @moves[..move_count] { position = position.after(@mover(i), square) }
+  for i, square in @moves[..move_count] {
+    invariant every each: Square {
+      position.owners[each] == if @moves[..i].has(each) { @position.owners[each] } else { none }
+    }
+
+    position = position.after(@mover(i), square)
+  }
+
   position
 }

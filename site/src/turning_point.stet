@@ -1,11 +1,23 @@
 // Finds the threat that a finished game turned on.
-import ./game { Game }
+import ./game { Game, Outcome }
 import ./grid { Line, Position, Side, Square, line_numbers, lines }
 
 // One side holds all of the line but the gap, which is free.
 pub data Threat { line: Line, gap: Square }
 
-pub fn Threat.held(self) -> List<Square> { lines[@line].filter(square => square != @gap) }
+pub fn Threat.held(self) -> List<Square> {
+  claim every square: Square {
+    result.has(square) == (lines[@line].has(square) and square != @gap)
+  }
+
+  lines[@line].filter(square => square != @gap)
+}
+
+spec fn is_threat(threat: Threat, side: Side, position: Position) -> Bool {
+  lines[threat.line].has(threat.gap) and every square in lines[threat.line] {
+    position.owners[square] == if square == threat.gap { none } else { some(side) }
+  }
+}
 
 pub type Fate =
   | missed           // It could have been blocked, and wasn't.
@@ -19,8 +31,39 @@ pub fn TurningPoint.threats(self) -> List<Threat> {
   if @fate is :doubled(second) { [@threat, second] } else { [@threat] }
 }
 
+// The threat stood on the board just before the move, and was the other side's. Its fate is what
+// really became of it.
+pub spec fn is_true_of(point: TurningPoint, game: Game) -> Bool {
+  if not (0 <= point.move < game.moves.size) { return false }
+
+  before = game.position_after(point.move)
+  gap = point.threat.gap
+  won_there = game.outcome() == Outcome.won(point.maker)
+    and point.move == game.moves.size - 2
+    and game.moves[point.move + 1] == gap
+  point.maker != game.mover(point.move)
+    and is_threat(point.threat, point.maker, before)
+    and match point.fate {
+      :missed => won_there
+        and every square: Square { before.wins_with(point.maker, square) == (square == gap) }
+      :doubled(second) => won_there and is_threat(second, point.maker, before) and second.gap != gap
+      :blocked => game.outcome() == Outcome.drawn and game.moves[point.move] == gap
+    }
+}
+
+spec fn was_quiet(game: Game) -> Bool {
+  every move in 0..game.moves.size {
+    every side: Side {
+      every threat: Threat { not is_threat(threat, side, game.position_after(move)) }
+    }
+  }
+}
+
 // It's none for a game that isn't over, or a draw in which nobody ever threatened to win.
 pub fn find(game: Game) -> TurningPoint? {
+  claim if result is some(point) { is_true_of(point, game) }
+  claim if result is none and game.is_over() { game.outcome() == Outcome.drawn and was_quiet(game) }
+
   match try game.outcome() {
     :won(_) => last_chance(game)
     :drawn => closest_call(game)
@@ -28,12 +71,26 @@ pub fn find(game: Game) -> TurningPoint? {
 }
 
 fn last_chance(game: Game) -> TurningPoint? {
+  proved require game.outcome() is some(:won(_))
+  claim result is some(point) and is_true_of(point, game)
+
   move = game.moves.size - 2
   maker = game.mover(move).other()
   winning_square = game.moves[move + 1]
   threats = threats_by(maker, game.position_after(move))
   threat = try threats.first_where(it => it.gap == winning_square)
   second = threats.first_where(it => it.gap != winning_square)
+
+  spec before = game.position_after(move)
+  prove not before.has_won(maker)
+  prove every gap: Square {
+    if before.wins_with(maker, gap) {
+      any it in threats { it.gap == gap }
+    }
+  } by {
+    a_winning_square_is_a_gap(before, maker, gap)
+  }
+
   TurningPoint {
     move,
     maker,
@@ -45,8 +102,16 @@ fn last_chance(game: Game) -> TurningPoint? {
 // The ninth move is no choice at all, so an earlier block makes a better story. So does a threat
 // by red, which is the rival.
 fn closest_call(game: Game) -> TurningPoint? {
+  proved require game.outcome() == Outcome.drawn
+  claim if result is some(point) { is_true_of(point, game) } else { was_quiet(game) }
+
   var blocks = List<TurningPoint>()
   for move, square in game.moves {
+    invariant every block in blocks { is_true_of(block, game) }
+    invariant if blocks.is_empty() {
+      every earlier in 0..move { not is_block(game, earlier) }
+    }
+
     maker = game.mover(move).other()
     if threats_by(maker, game.position_after(move)).first_where(it => it.gap == square)
         is some(threat) {
@@ -54,16 +119,77 @@ fn closest_call(game: Game) -> TurningPoint? {
     }
   }
 
+  prove every move in 0..game.moves.size {
+    every side: Side {
+      every threat: Threat {
+        if blocks.is_empty() { not is_threat(threat, side, game.position_after(move)) }
+      }
+    }
+  } by {
+    if is_threat(threat, side, game.position_after(move)) {
+      a_draw_blocks_every_threat(game, move, side, threat)
+    }
+  }
+
   blocks.max_by(block => (block.move < 8, block.maker == :red, block.move))
 }
 
 fn threats_by(side: Side, position: Position) -> List<Threat> {
+  claim every threat: Threat { result.has(threat) == is_threat(threat, side, position) }
+
   line_numbers.filter_map(line => threat_on(line, side, position))
 }
 
 fn threat_on(line: Line, side: Side, position: Position) -> Threat? {
   claim if result is some(threat) { threat.line == line and position.wins_with(side, threat.gap) }
+  claim every gap: Square {
+    (result == Threat { line, gap }) == is_threat(Threat { line, gap }, side, position)
+  }
 
   gap = try lines[line].first_where(square => position.is_free(square))
   if position.after(side, gap).holds_line(side, line) { Threat { line, gap } } else { none }
+}
+
+proof fn a_winning_square_is_a_gap(position: Position, side: Side, gap: Square) {
+  require position.wins_with(side, gap) and not position.has_won(side)
+  claim any line: Line { is_threat(Threat { line, gap }, side, position) }
+
+  prove every line: Line {
+    if position.after(side, gap).holds_line(side, line) {
+      is_threat(Threat { line, gap }, side, position)
+    }
+  }
+}
+
+spec fn is_block(game: Game, move: Int) -> Bool {
+  0 <= move < game.moves.size and any line: Line {
+    is_threat(
+      Threat { line, gap: game.moves[move] },
+      game.mover(move).other(),
+      game.position_after(move),
+    )
+  }
+}
+
+proof fn a_draw_blocks_every_threat(game: Game, move: Int, side: Side, threat: Threat) {
+  require game.outcome() == Outcome.drawn and 0 <= move < game.moves.size
+  require is_threat(threat, side, game.position_after(move))
+  claim any later in 0..game.moves.size { is_block(game, later) }
+
+  prove game.moves.has(threat.gap)
+
+  if game.moves.find(threat.gap) is some(later) {
+    prove later >= move
+    prove not game.moves[..later].has(threat.gap)
+    prove every square in lines[threat.line] {
+      if square != threat.gap {
+        game.moves[..later].has(square) and game.position.holds(side, square)
+      }
+    }
+
+    prove is_threat(threat, side, game.position_after(later))
+    prove not game.position.holds_line(side, threat.line)
+    prove game.mover(later) != side
+    prove is_block(game, later)
+  }
 }

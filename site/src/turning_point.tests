@@ -6,6 +6,12 @@ test "a loss turns on the threat that went unanswered" {
     == TurningPoint { move: 4, maker: :red, threat, fate: :missed }
 }
 
+test "when red opens, the same moves are the other side's threat" {
+  threat = Threat { line: 5, gap: 8 }
+  expect find(game_of([0, 5, 1, 2, 7, 8], opener: :red))
+    == TurningPoint { move: 4, maker: :blue, threat, fate: :missed }
+}
+
 test "a double threat is told with the one that won first" {
   point = find(game_of([0, 5, 4, 8, 2, 6, 1])) else panic("none was found")
   expect point.move == 5 and point.maker == :blue
@@ -22,6 +28,12 @@ test "a draw turns on red's last threat that blue chose to block" {
     == TurningPoint { move: 6, maker: :red, threat, fate: :blocked }
 }
 
+test "red's threat is still the one that a draw turns on when red opens" {
+  threat = Threat { line: 5, gap: 5 }
+  expect find(game_of([0, 4, 8, 1, 7, 6, 2, 5, 3], opener: :red))
+    == TurningPoint { move: 7, maker: :red, threat, fate: :blocked }
+}
+
 test "a draw without a threat has no turning point, and nor has a game in play" {
   expect find(game_of([0, 1, 2, 3, 7, 8, 5, 4, 6])) is none
   expect find(game_of([0, 5, 1])) is none
@@ -30,7 +42,7 @@ test "a draw without a threat has no turning point, and nor has a game in play" 
 test "in every game that can be played, the story is true" {
   set_time_limit(120s)
 
-  expect check_every_ending(Game(:blue)) == 255_168
+  expect check_every_ending(Game(each(Side.blue, Side.red))) == 255_168
 }
 
 // Returns how many endings there were.
