@@ -9,6 +9,8 @@ pub table form_of(board: Board) -> Form {
   :map   => :map
 }
 
+claim every board: Board { form_of(board).name == board.name }
+
 // A form's lettering fades while its weight is within this much of 1, and only then do the pieces
 // start to move.
 const fade = 0.16

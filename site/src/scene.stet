@@ -1,6 +1,7 @@
 // What the picture has to show, whichever form it's in.
 import ./deal { Deal }
-import ./grid { Line, Position, Square, lines }
+import ./game { Outcome }
+import ./grid { Line, Position, Side, Square, lines }
 import ./summit { Opponent, Summit }
 
 pub data Scene {
@@ -14,6 +15,12 @@ pub data Scene {
 
 // The summit as it stands, with any winning set lit.
 pub fn scene_of(summit: Summit) -> Scene {
+  claim identical(result.deal, summit.deal) and result.position == summit.game.position
+  claim result.opponent == summit.opponent and not result.is_playable
+  claim every line: Line {
+    result.lit.has(line) == any side: Side { summit.game.outcome() == Outcome.won(side) and result.position.holds_line(side, line) }
+  }
+
   position = summit.game.position
   Scene { deal: summit.deal, opponent: summit.opponent, position, lit: position.full_lines() }
 }

@@ -14,6 +14,15 @@ const secret =
     + " You have been playing noughts and crosses"
 
 pub fn tell(summit: Summit) -> List<Chapter> {
+  claim if turning_point.find(summit.game) is some(point) { shows(result, point, summit) }
+  claim every chapter in result {
+    identical(chapter.scene.deal, summit.deal) and not chapter.scene.is_playable
+  }
+
+  claim result.last() is some(last)
+    and last.form == :grid
+    and last.scene.position == summit.game.position
+
   point = turning_point.find(summit.game) else return quiet_draw(summit)
   board = summit.made_on[point.move]
   facing = point.maker.other()
@@ -46,6 +55,27 @@ pub fn tell(summit: Summit) -> List<Chapter> {
     },
     ending(summit),
   ]
+}
+
+// The story goes back to just before the answer, on the board that the answer was made on. It then
+// lights the threat there, on the other board and on the grid.
+spec fn shows(chapters: [Chapter], point: TurningPoint, summit: Summit) -> Bool {
+  faced = summit.made_on.get(point.move) else return false
+  [before, there, across, hidden, _] = chapters else return false
+  before.form == form_of(faced)
+    and there.form == form_of(faced)
+    and across.form == form_of(faced.other())
+    and hidden.form == :grid
+    and every chapter in chapters[..4] {
+      chapter.scene.position == summit.game.position_after(point.move)
+    }
+    and before.scene.lit.is_empty()
+    and every chapter in chapters[1..4] {
+      match point.fate {
+        :doubled(second) => chapter.scene.lit == [point.threat.line, second.line]
+        else => chapter.scene.lit == [point.threat.line]
+      }
+    }
 }
 
 const interpreters_title = "What the interpreter saw"

@@ -1,5 +1,6 @@
-import ./deal { Deal }
-import ./grid { Square }
+import ./deal { Deal, Number }
+import ./grid { Side, Square, lines, squares }
+import ./summit { Opponent }
 
 // Plays summit 7 against the consul. Its grid is drawn in helpers.tests.
 fn played(board: Board, picks: [Square]) -> Summit {
@@ -69,4 +70,96 @@ test "a draw without a threat still shows all three boards" {
   expect chapters[0].title == "Not one threat"
   expect chapters.map(chapter => chapter.form) == [:map, :cards, :grid, :grid]
   expect chapters.all(chapter => chapter.scene.lit.is_empty())
+}
+
+test "after a swap in the middle of the game, the story starts on the board that was swapped to" {
+  var summit = played(:cards, [0, 1])
+  summit.swap_boards()
+  expect summit.pick(7)
+  summit.let_rival_move()
+  chapters = tell(summit)
+  expect chapters.map(chapter => chapter.form) == [:map, :map, :cards, :grid, :grid]
+  expect chapters[1].text.ends_with("You took Nectar Street instead.")
+}
+
+// Plays a whole game. A move's turn says whether to swap boards first, and which free square a
+// person takes. It also returns the board that was showing at each move.
+fn play_out(start: Summit, turns: [(Bool, Square); 9]) -> (Summit, List<Board>) {
+  var summit = start, showing = List<Board>()
+  for (swaps, choice) in turns {
+    if swaps { summit.swap_boards() }
+    if summit.game.is_over() { break }
+
+    showing.push(summit.showing)
+    free = summit.game.position.free_squares()
+    if summit.awaits_rival() {
+      summit.let_rival_move()
+    } else {
+      expect summit.pick(free[choice % free.size])
+    }
+  }
+
+  (summit, showing)
+}
+
+// The squares that a text names, in the words of one board.
+fn named_in(text: Str, deal: Deal, board: Board) -> List<Square> {
+  squares.filter(square => {
+    subject = deal.boards.cards[square].subject
+    if board == :cards {
+      text.lower_ascii().contains("the {subject.name}")
+    } else {
+      text.contains(subject.road_name)
+    }
+  })
+}
+
+test "whoever opens and however they swap, the story is about the right board, envoy and pieces" (
+  number: Number,
+  opponent: Opponent,
+  opener: Side,
+  first: Board,
+  turns: [(Bool, Square); 9],
+) {
+  deal = Deal(number)
+  (summit, showing) = play_out(Summit(deal, opponent, opener, first), turns)
+  chapters = tell(summit)
+  point = turning_point.find(summit.game) else return
+
+  facing = if point.move % 2 == 0 { opener } else { opener.other() }
+  is_across = facing == :red and opponent != :friend
+  faced = if is_across { showing[point.move].other() } else { showing[point.move] }
+  expect chapters[..3].map(chapter => chapter.form.name)
+    == [faced.name, faced.name, faced.other().name]
+  expect chapters[..3].map(chapter => chapter.title) == [
+    "Back to move {point.move + 1}",
+    "What {called(summit, facing)} faced",
+    "What {called(summit, facing.other())} saw",
+  ]
+
+  line = lines[point.threat.line]
+  also = match point.fate {
+    :missed => summit.game.moves[point.move]
+    :doubled(second) => second.gap
+    :blocked => point.threat.gap
+  }
+
+  expect named_in(chapters[1].text, deal, faced) == squares.filter(it => line.has(it) or it == also)
+  expect named_in(chapters[2].text, deal, faced.other()) == line[..]
+  expect named_in(chapters[1].text, deal, faced.other()).is_empty()
+  expect named_in(chapters[2].text, deal, faced).is_empty()
+
+  grievance = try deal.boards.cards[line[0]].grievances.first_where(
+    it => line.all(square => deal.boards.cards[square].grievances.has(it))
+  )
+  expect chapters[1].text.contains(
+    if faced == :cards { "both {grievance.name}." } else { "both reach {grievance.town.title}." }
+  )
+  expect chapters[2].text.contains("“{grievance.name}”")
+    and chapters[2].text.contains(grievance.town.title)
+  if point.fate != :blocked {
+    expect chapters[4].text.starts_with(
+      sentence("{called(summit, facing.other())} got three in a row")
+    )
+  }
 }
