@@ -11,6 +11,14 @@ pub const last_number = 9999
 
 pub type Number = Int where 1 <= it <= last_number
 
+// Counts past `last` by one more than `skip`, going round to 1 again after the last number.
+pub fn number_after(last: Number, skip: Int) -> Number {
+  require 0 <= skip < last_number - 1
+  claim result != last
+
+  (last + skip) % last_number + 1
+}
+
 // Where a card lies on the table. The seats are numbered in reading order.
 pub data Place { seat: Square, at: Point, tilt: F64 }
 

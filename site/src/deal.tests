@@ -92,3 +92,11 @@ test "a word that wins nothing passes `verify`, but is refused for having no tra
 
   expect not is_described(deal.grievances, deal.plan, try boards.verify(draft))
 }
+
+test "any other summit can come next, and no two numbers deal the same boards" {
+  set_time_limit(120s)
+
+  last = each(1, 7, 9999)
+  next = List.filled_by(last_number - 1, skip => number_after(last, skip))
+  expect Set.of(next.map(number => Deal(number).boards) + [Deal(last).boards]).size == last_number
+}

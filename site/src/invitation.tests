@@ -62,3 +62,11 @@ test "the address is a link to the same boards" {
   expect friend.texts(css(".card-piece")) == tab.texts(css(".card-piece"))
   expect tab.texts(css(".docket")) == [tab.address().replace("/?summit=", "Summit No. ")]
 }
+
+// The simulated browser's first draw used to deal summit 2870, whichever was on the page.
+test "a new summit never has the boards of the last one" {
+  tab = open_tab("/?summit=2870")
+  tab.click("New summit")
+  tab.click("Begin")
+  expect tab.texts(css(".docket")) != ["Summit No. 2870"] and tab.count(css(".docket")) == 1
+}

@@ -18,7 +18,9 @@ pub fn scene_of(summit: Summit) -> Scene {
   claim identical(result.deal, summit.deal) and result.position == summit.game.position
   claim result.opponent == summit.opponent and not result.is_playable
   claim every line: Line {
-    result.lit.has(line) == any side: Side { summit.game.outcome() == Outcome.won(side) and result.position.holds_line(side, line) }
+    result.lit.has(line) == any side: Side {
+      summit.game.outcome() == Outcome.won(side) and result.position.holds_line(side, line)
+    }
   }
 
   position = summit.game.position

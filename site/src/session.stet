@@ -23,7 +23,8 @@ pub live picture = Scene {
 // Deals new boards, and leaves the person at whichever kind they had.
 pub fn begin(opponent: Opponent, opener: Side) {
   hand_over.stop()
-  @current = Summit(Deal(any_number()), opponent, opener, @current.showing)
+  number = deal.number_after(@current.deal.number, Random.below(deal.last_number - 1))
+  @current = Summit(Deal(number), opponent, opener, @current.showing)
 }
 
 pub fn pick(square: Square) {

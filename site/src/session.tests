@@ -66,11 +66,13 @@ test "a new summit isn't swapped by the last one's move" {
   expect tab.count(css(".card-piece.open")) == 9
 }
 
-// Blue always takes the last square that's free.
-fn game_against(rank: Rank, opener: Side, number: Number) -> List<Square> {
+// Each habit is a different way for blue to choose among the free squares.
+fn game_against(rank: Rank, opener: Side, number: Number, habit: Int) -> List<Square> {
   var summit = Summit(Deal(number), :computer(rank), opener, :cards)
   summit.let_rival_move()
-  while summit.game.position.free_squares().last() is some(square) and summit.pick(square) {
+  while not summit.game.is_over() {
+    free = summit.game.position.free_squares()
+    expect summit.pick(free[habit % free.size])
     summit.let_rival_move()
   }
 
@@ -87,8 +89,12 @@ test "the page plays every move of the rival that was chosen" {
   wait(2s)
 
   // No other rank would play this game, so a stand-in would show.
-  moves = game_against(rank, opener, number_of(tab))
-  expect Rank.all.filter(it => game_against(it, opener, number_of(tab)) == moves) == [rank]
+  number = number_of(tab)
+  telling = List
+      .filled_by(30, habit => Rank.all.map(it => game_against(it, opener, number, habit)))
+      .first_where(games => Set.of(games).size == 3)
+    else panic("the ranks all play alike")
+  moves = telling[Int(rank)]
 
   for move, square in moves {
     is_blues = (move % 2 == 0) == (opener == :blue)
