@@ -112,3 +112,12 @@ test "nothing that's clicked or pressed at random breaks the page" {
   if start == "story" { tab.click("Reveal what happened") }
   tab.run_random_steps(30)
 }
+
+test "the goal and the interpreter's advice are for the board that's showing" {
+  tab = open_summit()
+  expect tab.is_visible("Claim three cards that share a grievance.")
+  expect tab.has_text(css(".bubble"), "Your rival has a map, and hears only compliments.")
+  swap_to(tab, "Compliments")
+  expect tab.is_visible("Claim three roads that meet at a town.")
+  expect tab.has_text(css(".bubble"), "Your rival has cards, and hears only complaints.")
+}

@@ -70,3 +70,13 @@ test "a new summit never has the boards of the last one" {
   tab.click("Begin")
   expect tab.texts(css(".docket")) != ["Summit No. 2870"] and tab.count(css(".docket")) == 1
 }
+
+test "the first move can be given away, and taken back" {
+  tab = open_summit()
+  for opener in ["Your rival", "You"] {
+    tab.click("New summit")
+    tab.click(opener)
+    tab.click("Begin")
+    expect headline(tab) == if opener == "You" { "Your move." } else { "The Consul is thinking…" }
+  }
+}

@@ -1,6 +1,8 @@
 import test_tabs { css }
 
-import ./helpers { open_summit, play_card, play_road, swap_to }
+import ./deal { Deal }
+import ./grid { Square }
+import ./helpers { number_of, open_summit, play_card, play_road, swap_to }
 
 with test_tabs
 
@@ -58,4 +60,32 @@ test "each road is heard as its own card, and claims it" {
   swap_to(tab, "Complaints")
   expect tab.texts(css(".blue .subject")) == ["{subject} is"]
   expect tab.texts(css(".blue .grievance")).join(", ") == grievances.replace(" and ", ", ")
+}
+
+test "a whole game that red opens is minuted with the right speaker and board for each move" {
+  tab = open_summit()
+  tab.set_frame_rate(5)
+  tab.click("New summit")
+  tab.click("A friend")
+  tab.click("Your rival")
+  tab.click("Begin")
+  deal = Deal(number_of(tab))
+
+  // The boards would alternate if they were left alone, so most of these take a swap.
+  moves: List<(Square, Board)> = [
+    (0, :cards), (4, :cards), (8, :map), (1, :map), (7, :map), (6, :map), (2, :cards), (5, :cards),
+    (3, :map),
+  ]
+
+  var expected = List<Text>()
+  for move, (square, board) in moves {
+    swap_to(tab, if board == :cards { "Complaints" } else { "Compliments" })
+    subject = deal.boards.cards[square].subject
+    if board == :cards { play_card(tab, subject.name) } else { play_road(tab, subject.road_name) }
+
+    (speaker, hearer) = if move % 2 == 0 { ("Red", "Blue") } else { ("Blue", "Red") }
+    expected.insert(0, "{speaker} said {wording.speech(deal, square, board)}")
+    expected.insert(1, "{hearer} heard {wording.speech(deal, square, board.other())}")
+    expect tab.texts(css(".minutes li p")) == expected
+  }
 }

@@ -112,3 +112,11 @@ test "each gold tag lies over the word that it picks out" {
     expect tags.any(tag => tag.x.is_near(word.x, 3.0) and tag.y.is_near(word.y, 3.0))
   }
 }
+
+test "the story starts from its beginning each time that it's asked for" {
+  tab = watch_a_loss()
+  turn_to_chapter(tab, 5)
+  tab.click("Back to the table")
+  tab.click("Reveal what happened")
+  expect headline(tab) == "Back to move 5"
+}

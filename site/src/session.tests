@@ -32,6 +32,7 @@ test "friends each play on their own board, and the story names them" {
   expect headline(tab) == "Red's move." and tab.count(css(".road-piece.open")) == 8
   claim_piece(tab, road(3))
   expect tab.texts(css(".seal")).sorted() == ["blue", "red"]
+  expect tab.texts(css(".blue .seal")) == ["blue"]
 
   claim_piece(tab, card(tab, 1))
   claim_piece(tab, road(4))
@@ -104,4 +105,11 @@ test "the page plays every move of the rival that was chosen" {
   }
 
   expect tab.is_visible("Reveal what happened")
+}
+
+test "choosing the board that's already showing doesn't swap it" {
+  tab = open_summit()
+  tab.click("Complaints")
+  wait(2s)
+  expect tab.count(css(".card-piece.open")) == 9
 }

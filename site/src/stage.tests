@@ -37,3 +37,12 @@ test "with reduced motion, the boards swap at once" {
   tab.click("Compliments")
   expect tab.count(css(".road-piece.open")) == 9
 }
+
+test "a card that's fading can't be claimed by a click or the space bar either" {
+  tab = open_summit()
+  tab.click("Compliments")
+  parrot = css(".card-piece", showing: "parrot")
+  if each(true, false) { tab.fire_event(parrot, "click") } else { tab.press_in(parrot, "space") }
+  wait(2s)
+  expect tab.count(css(".road-piece.open")) == 9
+}

@@ -137,6 +137,12 @@ test "whoever opens and however they swap, the story is about the right board, e
     "What {called(summit, facing.other())} saw",
   ]
 
+  expect chapters[0].text.starts_with(
+    sentence("{called(summit, facing.other())} needed just one more")
+  )
+  answer = if point.fate is :doubled(_) { "couldn't take both" } else { "took" }
+  expect chapters[1].text.lower_ascii().contains("{called(summit, facing)} {answer}".lower_ascii())
+
   line = lines[point.threat.line]
   also = match point.fate {
     :missed => summit.game.moves[point.move]
