@@ -1,6 +1,10 @@
 import test_tabs { BrowserTab, css, wait }
 
-import ./helpers { headline, lose, open_summit, play_card }
+import ./blend { Blend }
+import ./deal { Deal }
+import ./geometry { svg_path }
+import ./helpers { headline, lose, open_summit, play_card, win }
+import ./poses
 
 with test_tabs
 
@@ -67,6 +71,29 @@ test "the same threat is drawn on the cards, the map and the grid" {
   expect tab.texts(css(".line.lit text")) == ["ancient", "Old Timeless"]
   expect tab.texts(css(".tile:has(.strike) .typed")) == ["garden", "hotel", "navy"]
   expect tab.attribute(css(".line.lit path"), "d") == "M 550.0 69.0 L 550.0 651.0"
+}
+
+test "both halves of a double threat are drawn on the cards, the map and the grid" {
+  tab = open_summit()
+  tab.set_frame_rate(10)
+  win(tab)
+  tab.click("Reveal what happened")
+
+  turn_to_chapter(tab, 2)
+  expect tab.texts(css(".marked .town-name")) == ["Little Hurry", "Restful Green"]
+  expect tab.texts(css(".wanted .road-name")) == ["Marvel Mile", "Halcyon Drive"]
+
+  turn_to_chapter(tab, 3)
+  expect tab.texts(css(".tag")) == ["late", "late", "late", "dull", "dull", "dull"]
+  expect tab.texts(css(".wanted .subject")) == ["railway is", "weather is"]
+  for (child, line) in [(2, 0), (4, 7)] {
+    thread = tab.attribute(css(".thread:nth-child({child})"), "d")
+    expect thread == svg_path(poses.pins(Deal(7), line, Blend(:cards)))
+  }
+
+  turn_to_chapter(tab, 4)
+  expect tab.texts(css(".line.lit text")) == ["late", "Little Hurry", "dull", "Restful Green"]
+  expect tab.texts(css(".tile.wanted .typed")) == ["railway", "weather"]
 }
 
 test "the last chapter shows the whole game on the grid" {

@@ -8,6 +8,7 @@ test "a ribbon starts as its card, and ends as its road" (number: Number, square
   expect length(card).is_near(card_size, 0.01) and ribbon_width(Blend(:cards)) == card_size
   expect ribbon(deal, square, Blend(:map)) == deal.road_path(square)
   expect ribbon_width(Blend(:map)) == road_width
+  expect ribbon(deal, square, Blend(:grid))[path_steps / 2] == tile(square)
 }
 
 test "a set's pins start on its three cards, and end at its town" (number: Number, line: Line) {
@@ -25,4 +26,15 @@ test "on the grid, a set's pins are evenly spaced along a straight line" (
 ) {
   [first, middle, last] = pins(Deal(number), line, Blend(:grid)) else panic("there aren't three")
   expect first.toward(last, 0.5) == middle and first.distance_to(middle) > tile_size
+}
+
+test "on a card, each pin is on the bullet of its own grievance" (number: Number, line: Line) {
+  deal = Deal(number)
+  for i, pin in pins(deal, line, Blend(:cards)) {
+    (card, place) = (deal.boards.cards[lines[line][i]], deal.places[lines[line][i]])
+    on_card = (pin - place.at).turned(-place.tilt)
+    for row, grievance in card.grievances {
+      expect (on_card.distance_to(bullet(row)) < 0.01) == (grievance == deal.grievances[line])
+    }
+  }
 }

@@ -13,6 +13,7 @@ test "a card that's claimed is a road that's claimed, and the other way round" {
   expect tab.is_visible("Claim three roads that meet at a town.")
   expect tab.texts(css(".blue .road-name")) == ["Phoenix Road"]
   expect tab.texts(css(".red .road-name")) == ["Palace Parade"]
+  expect tab.texts(css(".road-piece:has(.stripes) .road-name")) == ["Palace Parade"]
 
   play_road(tab, "Marvel Mile")
   swap_to(tab, "Complaints")

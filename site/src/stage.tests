@@ -1,5 +1,6 @@
 import test_tabs { css, wait }
 
+import ./deal { Deal }
 import ./helpers { open_summit, swap_to }
 
 with test_tabs
@@ -13,6 +14,20 @@ test "the cards turn into ribbons, and the ribbons into roads" {
   expect tab.count(css(".card-piece, .road-piece")) == 0
   wait(1s)
   expect tab.count(css(".road-piece")) == 9 and tab.count(css(".ribbon, .card-piece")) == 0
+}
+
+test "each ribbon sets off from where its own card lies" {
+  tab = open_summit()
+  deal = Deal(7)
+  tab.click("Compliments")
+  wait(100ms)  // The lettering is fading, and nothing has moved yet.
+  for square, place in deal.places {
+    card = css(".card-piece", showing: deal.boards.cards[square].subject.name)
+    expect tab.attribute(card, "transform") == "translate({place.at.svg()}) rotate({place.tilt})"
+    expect (try tab.attribute(css(".tint-{square} .ribbon"), "d")).contains(
+      " L {place.at.svg()} L "
+    )
+  }
 }
 
 test "a swap can be called off halfway" {

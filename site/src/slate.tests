@@ -1,0 +1,54 @@
+import test_tabs { BrowserTab, css, wait }
+
+import ./helpers { lose, open_summit }
+
+with test_tabs
+
+fn open_last_chapter() -> BrowserTab {
+  tab = open_summit()
+  tab.set_frame_rate(5)
+  lose(tab)
+  tab.click("Reveal what happened")
+  tab.click(css("[role=tab]:nth-child(5)"))
+  wait(4s)
+  tab
+}
+
+// Where an element's transform first moves it to.
+fn place_of(tab: BrowserTab, target: Str) -> Point? {
+  transform = try tab.attribute(target, "transform")
+  (pair, _) = (try transform.strip_prefix("translate(")).cut(')')
+  (x, y) = pair.cut(' ')
+  point(try x.to_float(), try (try y).to_float())
+}
+
+test "every tile pairs a card with its own road" {
+  tab = open_last_chapter()
+  expect tab.texts(css(".tile text")).chunks(2).map(pair => pair.join(": ")) == [
+    "parrot: Phoenix Road", "railway: Marvel Mile", "garden: Eden Walk",
+    "castle: Majestic Mall", "speech: Eloquent Row", "hotel: Palace Parade",
+    "weather: Halcyon Drive", "coffee: Nectar Street", "navy: Gallant Quay",
+  ]
+}
+
+test "every line has its grievance at one end, and its town at the other" {
+  tab = open_last_chapter()
+  for (grievance, first, last, town) in [
+    ("late", "parrot", "garden", "Little Hurry"),
+    ("smelly", "castle", "hotel", "Fragrant Wells"),
+    ("wobbly", "weather", "navy", "Nimble Ford"),
+    ("lumpy", "parrot", "weather", "Shapely Down"),
+    ("loud", "railway", "coffee", "Market Lively"),
+    ("ancient", "garden", "navy", "Old Timeless"),
+    ("damp", "parrot", "navy", "Dewy Hollow"),
+    ("dull", "garden", "weather", "Restful Green"),
+  ] {
+    start = try place_of(tab, css(".tile", showing: first))
+    end = try place_of(tab, css(".tile", showing: last))
+
+    // The grid's edge is half a tile past each end, and the words are just outside that.
+    for (word, edge) in [(grievance, start.toward(end, -0.25)), (town, start.toward(end, 1.25))] {
+      expect (try place_of(tab, css(".line text", text: word))).distance_to(edge) < 25.0
+    }
+  }
+}
