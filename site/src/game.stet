@@ -92,13 +92,6 @@ pub fn Game.position_after(self, move_count: Int) -> Position {
   }
 
   var position = Position {}
-  for i, square in @moves[..move_count] {
-    invariant every each: Square {
-      position.owners[each] == if @moves[..i].has(each) { @position.owners[each] } else { none }
-    }
-
-    position = position.after(@mover(i), square)
-  }
-
+  for i, square in @moves[..move_count] { position = position.after(@mover(i), square) }
   position
 }

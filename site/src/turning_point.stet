@@ -153,12 +153,6 @@ fn threat_on(line: Line, side: Side, position: Position) -> Threat? {
 proof fn a_winning_square_is_a_gap(position: Position, side: Side, gap: Square) {
   require position.wins_with(side, gap) and not position.has_won(side)
   claim any line: Line { is_threat(Threat { line, gap }, side, position) }
-
-  prove every line: Line {
-    if position.after(side, gap).holds_line(side, line) {
-      is_threat(Threat { line, gap }, side, position)
-    }
-  }
 }
 
 spec fn is_block(game: Game, move: Int) -> Bool {
@@ -176,11 +170,11 @@ proof fn a_draw_blocks_every_threat(game: Game, move: Int, side: Side, threat: T
   require is_threat(threat, side, game.position_after(move))
   claim any later in 0..game.moves.size { is_block(game, later) }
 
+  // A draw fills the grid, so someone took the gap, and the threat stood until they did.
   prove game.moves.has(threat.gap)
 
   if game.moves.find(threat.gap) is some(later) {
     prove later >= move
-    prove not game.moves[..later].has(threat.gap)
     prove every square in lines[threat.line] {
       if square != threat.gap {
         game.moves[..later].has(square) and game.position.holds(side, square)
@@ -188,8 +182,8 @@ proof fn a_draw_blocks_every_threat(game: Game, move: Int, side: Side, threat: T
     }
 
     prove is_threat(threat, side, game.position_after(later))
-    prove not game.position.holds_line(side, threat.line)
+
+    // Had its maker taken it, they'd have won.
     prove game.mover(later) != side
-    prove is_block(game, later)
   }
 }
