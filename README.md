@@ -26,27 +26,47 @@ It's written in Stet, whose pages are experimental. This one has only been tried
 This gives away the ending: both boards are noughts and crosses. A card or a road is a square, and a
 grievance or a town is a line.
 
-**Proved,** by `stet prove`:
+**Proved,** by `stet prove`, and where each proof stops. None of them is about what's drawn.
 
-- A game can only be played on boards that have passed the check in `boards.verify`. It accepts a
+- **The boards.** A game can only be played on boards that have passed `boards.verify`. It accepts a
   pair just when each card has exactly one road and each road one card, and the same sets of three
-  win on the cards, on the map and on the grid. The check runs on every deal.
-- On such boards, an envoy has won just when they hold three cards that share a grievance, and just
-  when they hold three roads that meet at a town.
-- The computer makes the same move whichever view is showing, or was showing earlier. Swapping
-  changes nothing but the view.
-- The envoys take turns, nothing is claimed twice or after the end, and there are never two winners.
-- On its turn, the computer always claims something that's free, and never passes up a win. Failing
-  that, the Consul and the Ambassador block a threat if there is one.
+  win on the cards, on the map and on the grid.
+- **Their labels.** Each line's town and grievance, which the map, the verdict and the reveal read,
+  are on just that line's roads and cards. A card's grievances translate to just the towns on its
+  road, and a road's stops are its own towns' sites. The curve through the stops is only tested.
+- **Winning.** An envoy has won just when they hold three cards that share a grievance, and just
+  when they hold three roads that meet at a town. The sets that a win lights are just the winner's.
+- **Turns.** The envoys take turns, nothing is claimed twice or after the end, and there are never
+  two winners. A move is recorded with the board that its maker had, and changes nothing else.
+- **The view.** The computer makes the same move whichever view is showing, or was showing earlier.
+  Swapping changes nothing but the view.
+- **The rival.** The rank that a summit began with makes all of the computer's moves. On its turn,
+  it always claims something that's free, and never passes up a win. Failing that, the Consul and
+  the Ambassador block a threat if there is one. The Ambassador never loses, whoever opens. That the
+  page begins the summit that the dialog asked for is only tested.
+- **The interpreter.** A move's complaint and its compliment name a card and that card's own road.
+  The lists of grievances and virtues in them are only tested, and so is the page's asking for the
+  right move's words.
+- **The reveal.** Whoever opened, the threat that it picks was really there, was made by the side
+  that it says, and was really missed, doubled or blocked. It finds none only in a draw that never
+  had one. It goes back to that position on the board where the threat had to be answered, and
+  lights it there, on the other board and on the grid. Which block a draw is told by, the story of a
+  draw without a threat, and the story's sentences are only tested.
+
+**Checked on every deal.** The first two of those hold because the dealer checks its own boards and
+labels, and would panic rather than use bad ones. The checks are proved, and the dealer isn't.
 
 **Only tested,** by `stet test`:
 
-- All 9,999 summits pass the check. The dealer isn't proved, and would panic if one didn't.
-- The Ambassador never loses, over every line of play, and the other two can be beaten.
-- The threat that the reveal picks was really there, in all 255,168 games that blue can open.
-- On all 20 maps, each road runs through its own towns and clear of the others.
-- Everything that's drawn or said: the boards, the translations, the animation and its story, and
-  that a click claims the piece that it lands on.
+- All 9,999 summits pass both checks, no two have the same boards, and each one's map is one of the
+  20 in the atlas. On all of those, each road runs through its own towns and clear of the others.
+- In all 4,520 positions that it can face, each rank chooses as a plain model does. So the Attaché
+  never notices a threat, the Consul lays traps, and both can be beaten.
+- Finding the reveal's threat doesn't panic in any of the 510,336 games, and it's checked in each.
+- The page itself, by example games: the dialog, the timers, a friend's turn at the screen, that a
+  click claims the piece that it lands on, and all that's drawn. In summit 7, that includes every
+  card, road and translation, and every label on the grid.
+- The story's sentences name the right envoy and pieces, in generated games with swaps at any move.
 
 ## The code
 
@@ -55,6 +75,7 @@ It's all in site/src, with each file's tests and styles beside it.
 | Part | Files |
 |-|-|
 | The rules | grid, game, boards, rival, summit |
+| Perfect play, for the Ambassador's proof | foresight |
 | Making boards | phrasebook, atlas, deal, island |
 | The reveal, and other words | turning_point, story, wording |
 | The animation's arithmetic | geometry, blend, poses, scene |
