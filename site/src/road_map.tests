@@ -48,8 +48,7 @@ test "a click claims the road that's under it, and a click on a town or a field 
 
 // Clicks at a point that's given in the picture's own units.
 fn click_at(tab: BrowserTab, x: F64, y: F64) {
-  scale = tab.bounding_box(css(".stage")).width / 720.0
-  tab.point_at(css(".stage"), x * scale, y * scale)
+  tab.point_at(css(".stage"), x, y)
   tab.pointer_down()
   tab.pointer_up()
 }
@@ -65,4 +64,11 @@ test "each road's name is drawn at the spot that its plan keeps clear" {
     planned = point_along(path, length(path) * deal.plan.routes[square].name_at)
     expect planned.distance_to(middle * (720.0 / stage.width)) < 12.0
   }
+}
+
+test "a click on a road claims it, even just beside a road that crosses it" {
+  tab = open_summit()
+  swap_to(tab, "Compliments")
+  click_at(tab, 252.0, 211.0)  // Eden Walk, just before it goes under Majestic Mall.
+  expect tab.texts(css(".blue .road-name")) == ["Eden Walk"]
 }
