@@ -1,7 +1,7 @@
-import test_tabs { BrowserTab, css }
+import test_tabs { BrowserTab, css, open_tab }
 
 import ./deal { Deal }
-import ./geometry { point }
+import ./geometry { clearance, point }
 import ./helpers { open_summit, play_card, play_road, swap_to }
 
 with test_tabs
@@ -71,4 +71,60 @@ test "a click on a road claims it, even just beside a road that crosses it" {
   swap_to(tab, "Compliments")
   click_at(tab, 252.0, 211.0)  // Eden Walk, just before it goes under Majestic Mall.
   expect tab.texts(css(".blue .road-name")) == ["Eden Walk"]
+}
+
+// The middle of a road, with a point at every unit of the way.
+fn center_line(deal: Deal, square: Square) -> List<Point> {
+  path = deal.road_path(square)
+  List.filled_by(length(path).to_int_clamped(0, 2000), step => point_along(path, F64(step)))
+}
+
+// Spots along a road that are this far to each side of its middle, and clear of the towns.
+fn spots_beside(deal: Deal, middle: [Point], offset: F64, spacing: Int) -> List<Point> {
+  var spots = List<Point>()
+  for step in 1..middle.size by spacing {
+    sideways = (middle[step] - middle[step - 1]).turned(90.0) * offset
+    spots.extend([middle[step] + sideways, middle[step] - sideways])
+  }
+
+  spots.filter(spot => clearance(spot, deal.plan.sites.map(site => site.at)) > 30.0)
+}
+
+test "wherever a road runs close to another, the pointer is on the one that shows" {
+  set_time_limit(120s)
+
+  // These have one of each of the atlas's plans. The rest are their reflections.
+  deal = Deal(each(25, 37, 9, 48, 5))
+  tab = open_tab("/?summit={deal.number}")
+  tab.set_frame_rate(5)
+  swap_to(tab, "Compliments")
+
+  middles = squares.map(square => center_line(deal, square))
+  var tried = 0
+  for square, middle in middles {
+    others = squares.filter(other => other != square).flat_map(other => middles[other])
+    for spot in spots_beside(deal, middle, 9.0, 7) {
+      // A road is 30 wide with its curbs.
+      if not (17.0 < clearance(spot, others) < 26.0) { continue }
+      tab.point_at(css(".stage"), spot.x, spot.y)
+      expect tab.texts(css(".road-piece:hover")) == [deal.boards.roads[square].subject.road_name]
+      tried += 1
+    }
+  }
+
+  expect tried > 30
+}
+
+test "a click that just misses a road claims it" {
+  square = each(0, 4, 8)
+  deal = Deal(7)
+  others = squares.filter(other => other != square).flat_map(other => center_line(deal, other))
+  spot =
+    try spots_beside(deal, center_line(deal, square), 19.0, 7).max_by(it => clearance(it, others))
+
+  tab = open_summit()
+  tab.set_frame_rate(5)
+  swap_to(tab, "Compliments")
+  click_at(tab, spot.x, spot.y)
+  expect tab.texts(css(".blue .road-name")) == [deal.boards.roads[square].subject.road_name]
 }
