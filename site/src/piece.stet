@@ -7,7 +7,7 @@ import ./wording
 // a last move sends the focus to a real button, which the same key would then press.
 pub view Piece(scene: Scene, square: Square, label: Str, on.pick, children: view(), ...g) {
   live owner = scene.position.owners[square]
-  live is_open = scene.is_playable and @owner is none
+  live is_open = scene.is_open(square)
 
   <g
     role="button"

@@ -1,8 +1,11 @@
 .road-piece { outline: none; }
-.road-piece path { fill: none; stroke-linejoin: round; transition: stroke 300ms; }
+.road-piece path, .verge { fill: none; stroke-linejoin: round; transition: stroke 300ms; }
 
-/* The verge is unseen until it's pointed at, and gives a finger more to hit. */
-.verge { stroke: transparent; stroke-width: 44; }
+.verge, .halo { stroke: transparent; stroke-width: 44; }
+.verge { cursor: pointer; }
+
+/* These spread over other roads, whose clicks they mustn't take. */
+.halo, .flash { pointer-events: none; }
 .flash { stroke: var(--side); stroke-width: 0; animation: flash 700ms ease-out; }
 .curb { stroke: var(--curb); stroke-width: 30; }
 .stripes { stroke: #fff; stroke-width: 33; stroke-dasharray: 5 9; }
@@ -14,10 +17,10 @@
 }
 
 @media (hover: hover) {
-  .road-piece:global(.open):hover .verge { stroke: var(--gold); }
+  .road-piece:global(.open):hover .halo, .verge:hover { stroke: var(--gold); }
 }
 
-.road-piece:focus-visible .verge, :global(.wanted) .verge { stroke: var(--gold); }
+.road-piece:focus-visible .halo, :global(.wanted) .halo { stroke: var(--gold); }
 
 .road-name { fill: var(--on-side, var(--ink)); font-size: 19px; font-style: italic; text-anchor: middle; }
 

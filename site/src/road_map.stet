@@ -8,6 +8,18 @@ import ./scene { Scene }
 import ./wording
 
 pub view Roads(scene: Scene, on.pick: Square) {
+  // The verges give a finger more to hit. They lie under all the roads, so that none takes a click
+  // that landed on another road.
+  <g aria-hidden="true">
+    for square in squares.filter(it => scene.is_open(it)) {
+      <path
+        class="verge"
+        role="presentation"
+        d={svg_path(scene.deal.road_path(square))}
+        on.click={on.pick(square)}
+      />
+    }
+  </g>
   for square in squares {
     road = scene.deal.boards.roads[square]
     path = scene.deal.road_path(square)
@@ -35,7 +47,7 @@ pub view Roads(scene: Scene, on.pick: Square) {
 view Paving(path: [Point], owner: Side?) {
   live outline = svg_path(path)
 
-  <path class="verge" d={@outline}/>
+  <path class="halo" d={@outline}/>
   if owner is not none { <path class="flash" d={@outline}/> }
   <path class="curb" d={@outline}/>
 

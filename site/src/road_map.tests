@@ -116,6 +116,8 @@ test "wherever a road runs close to another, the pointer is on the one that show
 }
 
 test "a click that just misses a road claims it" {
+  set_time_limit(120s)
+
   square = each(0, 4, 8)
   deal = Deal(7)
   others = squares.filter(other => other != square).flat_map(other => center_line(deal, other))

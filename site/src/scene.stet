@@ -27,6 +27,9 @@ pub fn scene_of(summit: Summit) -> Scene {
   Scene { deal: summit.deal, opponent: summit.opponent, position, lit: position.full_lines() }
 }
 
+// Whether this square's card or road can be claimed now.
+pub fn Scene.is_open(self, square: Square) -> Bool { @is_playable and @position.is_free(square) }
+
 pub fn Scene.is_lit(self, square: Square) -> Bool { @lit.any(line => lines[line].has(square)) }
 
 pub fn Scene.is_dim(self, square: Square) -> Bool { not @lit.is_empty() and not @is_lit(square) }

@@ -113,3 +113,11 @@ test "choosing the board that's already showing doesn't swap it" {
   wait(2s)
   expect tab.count(css(".card-piece.open")) == 9
 }
+
+test "only a road that can be claimed has a verge to click" {
+  tab = open_with_a_friend()
+  claim_piece(tab, card(tab, 0))
+  expect tab.count(css(".verge")) == 8
+  tab.press_in(road(4), "enter")
+  expect tab.count(css(".road-piece")) == 9 and tab.count(css(".verge")) == 0
+}
