@@ -63,6 +63,24 @@ test "a draw tells of a block" {
   expect chapters[4].text.starts_with("Every line was blocked")
 }
 
+test "a block that came after a win was passed up isn't said to be just in time" {
+  // Blue could have taken the garden at move 7, and took the castle.
+  chapters = tell(played(:cards, [4, 8, 6, 3, 1]))
+  expect chapters[0].title == "Back to move 8"
+  expect chapters[1].text
+    == "Eloquent Row and Halcyon Drive both reach Restful Green. So does Eden Walk, which was still"
+      + " free. The Consul took it, but you could have won with Eden Walk at move 7."
+}
+
+test "a double threat isn't said to be hopeless when it could have been beaten to the win" {
+  // Blue held the railway and the garden, so the parrot would have won.
+  chapters = tell(played(:cards, [5, 1, 2, 6]))
+  expect chapters[1].text
+    == "The speech and the navy are both damp. So is the parrot, which was still free."
+      + " The weather would have won too, but you could have won first, with the parrot."
+  expect chapters[1].scene.lit == [6, 2]
+}
+
 test "a draw without a threat still shows all three boards" {
   var summit = Summit(Deal(7), :friend, :blue, :map)
   for square in [0, 1, 2, 3, 7, 8, 5, 4, 6] { expect summit.pick(square) }
