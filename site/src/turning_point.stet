@@ -1,4 +1,5 @@
 // Finds the threat that a finished game turned on.
+import ./foresight { is_doomed }
 import ./game { Game, Outcome }
 import ./grid { Line, Position, Side, Square, line_numbers, lines }
 
@@ -21,8 +22,8 @@ spec fn is_threat(threat: Threat, side: Side, position: Position) -> Bool {
 
 pub type Fate =
   | missed           // It could have been blocked, and wasn't.
-  | doubled(Threat)  // It came with a second threat, and only one could be blocked.
-  | blocked
+  | doubled(Threat)  // It came with a second threat, and no move could save the game.
+  | blocked          // It was blocked in time, and its maker never had a win to take.
 
 // `move` is the move that had to answer the threat, counting from 0.
 pub data TurningPoint { move: Int, maker: Side, threat: Threat, fate: Fate }
@@ -46,9 +47,27 @@ pub spec fn is_true_of(point: TurningPoint, game: Game) -> Bool {
     and match point.fate {
       :missed => won_there
         and every square: Square { before.wins_with(point.maker, square) == (square == gap) }
-      :doubled(second) => won_there and is_threat(second, point.maker, before) and second.gap != gap
-      :blocked => game.outcome() == Outcome.drawn and game.moves[point.move] == gap
+      :doubled(second) => won_there
+        and is_threat(second, point.maker, before)
+        and second.gap != gap
+        and is_doomed(before, game.mover(point.move))
+      :blocked => game.outcome() == Outcome.drawn
+        and game.moves[point.move] == gap
+        and never_had_a_win(game, point.maker)
     }
+}
+
+// The move was this side's, and the square would have won them the game.
+spec fn could_have_won(game: Game, side: Side, move: Int, square: Square) -> Bool {
+  0 <= move < game.moves.size
+    and game.mover(move) == side
+    and game.position_after(move).wins_with(side, square)
+}
+
+spec fn never_had_a_win(game: Game, side: Side) -> Bool {
+  every move in 0..game.moves.size {
+    every square: Square { not could_have_won(game, side, move, square) }
+  }
 }
 
 spec fn was_quiet(game: Game) -> Bool {
