@@ -72,7 +72,8 @@ spec fn shows(chapters: [Chapter], point: TurningPoint, summit: Summit) -> Bool 
     and before.scene.lit.is_empty()
     and every chapter in chapters[1..4] {
       match point.fate {
-        :doubled(second) => chapter.scene.lit == [point.threat.line, second.line]
+        :doubled(second) | :beatable(second, _) =>
+          chapter.scene.lit == [point.threat.line, second.line]
         else => chapter.scene.lit == [point.threat.line]
       }
     }
@@ -95,6 +96,14 @@ fn the_answer(summit: Summit, point: TurningPoint, board: Board) -> Text {
     :blocked => sentence("{who} took it just in time")
     :doubled(second) => sentence(
       "{piece_name(summit.deal, second.gap, board)} would have won too, and {who} couldn't take both"
+    )
+    :beatable(second, win) => sentence(
+      "{piece_name(summit.deal, second.gap, board)} would have won too, but {who} could have won"
+        + " first, with {piece_name(summit.deal, win, board)}"
+    )
+    :spared(move, win) => sentence(
+      "{who} took it, but {called(summit, point.maker)} could have won with"
+        + " {piece_name(summit.deal, win, board)} at move {move + 1}"
     )
   }
 }

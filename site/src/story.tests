@@ -158,17 +158,27 @@ test "whoever opens and however they swap, the story is about the right board, e
   expect chapters[0].text.starts_with(
     sentence("{called(summit, facing.other())} needed just one more")
   )
-  answer = if point.fate is :doubled(_) { "couldn't take both" } else { "took" }
+  answer = match point.fate {
+    :missed => "took"
+    :doubled(_) => "couldn't take both"
+    :beatable(_, _) => "could have won first"
+    :blocked => "took it just in time"
+    :spared(_, _) => "took it, but {called(summit, facing.other())} could have won"
+  }
+
   expect chapters[1].text.lower_ascii().contains("{called(summit, facing)} {answer}".lower_ascii())
 
   line = lines[point.threat.line]
-  also = match point.fate {
-    :missed => summit.game.moves[point.move]
-    :doubled(second) => second.gap
-    :blocked => point.threat.gap
+  also: List<Square> = match point.fate {
+    :missed => [summit.game.moves[point.move]]
+    :doubled(second) => [second.gap]
+    :beatable(second, win) => [second.gap, win]
+    :blocked => []
+    :spared(_, win) => [win]
   }
 
-  expect named_in(chapters[1].text, deal, faced) == squares.filter(it => line.has(it) or it == also)
+  expect named_in(chapters[1].text, deal, faced)
+    == squares.filter(it => line.has(it) or also.has(it))
   expect named_in(chapters[2].text, deal, faced.other()) == line[..]
   expect named_in(chapters[1].text, deal, faced.other()).is_empty()
   expect named_in(chapters[2].text, deal, faced).is_empty()
@@ -181,7 +191,7 @@ test "whoever opens and however they swap, the story is about the right board, e
   )
   expect chapters[2].text.contains("“{grievance.name}”")
     and chapters[2].text.contains(grievance.town.title)
-  if point.fate != :blocked {
+  if summit.game.outcome() is some(:won(_)) {
     expect chapters[4].text.starts_with(
       sentence("{called(summit, facing.other())} got three in a row")
     )

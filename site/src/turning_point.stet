@@ -1,7 +1,7 @@
 // Finds the threat that a finished game turned on.
-import ./foresight { is_doomed }
+import ./foresight { has_sure_win, is_doomed }
 import ./game { Game, Outcome }
-import ./grid { Line, Position, Side, Square, line_numbers, lines }
+import ./grid { Line, Position, Side, Square, line_numbers, lines, squares }
 
 // One side holds all of the line but the gap, which is free.
 pub data Threat { line: Line, gap: Square }
@@ -21,15 +21,25 @@ spec fn is_threat(threat: Threat, side: Side, position: Position) -> Bool {
 }
 
 pub type Fate =
-  | missed           // It could have been blocked, and wasn't.
-  | doubled(Threat)  // It came with a second threat, and no move could save the game.
-  | blocked          // It was blocked in time, and its maker never had a win to take.
+  // It could have been blocked, and wasn't.
+  | missed
+  // It came with a second threat, and no move could save the game.
+  | doubled(Threat)
+  // It came with a second threat, but whoever faced them could have won first.
+  | beatable(second: Threat, win: Square)
+  // It was blocked in time, and its maker never had a win to take.
+  | blocked
+  // It was blocked, but its maker passed up a win at this move.
+  | spared(move: Int, win: Square)
 
 // `move` is the move that had to answer the threat, counting from 0.
 pub data TurningPoint { move: Int, maker: Side, threat: Threat, fate: Fate }
 
 pub fn TurningPoint.threats(self) -> List<Threat> {
-  if @fate is :doubled(second) { [@threat, second] } else { [@threat] }
+  match @fate {
+    :doubled(second) | :beatable(second, _) => [@threat, second]
+    :missed | :blocked | :spared(_, _) => [@threat]
+  }
 }
 
 // The threat stood on the board just before the move, and was the other side's. Its fate is what
@@ -42,6 +52,7 @@ pub spec fn is_true_of(point: TurningPoint, game: Game) -> Bool {
   won_there = game.outcome() == Outcome.won(point.maker)
     and point.move == game.moves.size - 2
     and game.moves[point.move + 1] == gap
+  blocked_there = game.outcome() == Outcome.drawn and game.moves[point.move] == gap
   point.maker != game.mover(point.move)
     and is_threat(point.threat, point.maker, before)
     and match point.fate {
@@ -51,9 +62,12 @@ pub spec fn is_true_of(point: TurningPoint, game: Game) -> Bool {
         and is_threat(second, point.maker, before)
         and second.gap != gap
         and is_doomed(before, game.mover(point.move))
-      :blocked => game.outcome() == Outcome.drawn
-        and game.moves[point.move] == gap
-        and never_had_a_win(game, point.maker)
+      :beatable(second, win) => won_there
+        and is_threat(second, point.maker, before)
+        and second.gap != gap
+        and could_have_won(game, game.mover(point.move), point.move, win)
+      :blocked => blocked_there and never_had_a_win(game, point.maker)
+      :spared(move, win) => blocked_there and could_have_won(game, point.maker, move, win)
     }
 }
 
@@ -96,11 +110,11 @@ fn last_chance(game: Game) -> TurningPoint? {
   move = game.moves.size - 2
   maker = game.mover(move).other()
   winning_square = game.moves[move + 1]
-  threats = threats_by(maker, game.position_after(move))
+  before = game.position_after(move)
+  threats = threats_by(maker, before)
   threat = try threats.first_where(it => it.gap == winning_square)
   second = threats.first_where(it => it.gap != winning_square)
 
-  spec before = game.position_after(move)
   prove not before.has_won(maker)
   prove every gap: Square {
     if before.wins_with(maker, gap) {
@@ -114,8 +128,60 @@ fn last_chance(game: Game) -> TurningPoint? {
     move,
     maker,
     threat,
-    fate: if second is some(other) { :doubled(other) } else { :missed },
+    fate: if second is some(other) { fate_of_pair(before, maker, threat, other) } else { :missed },
   }
+}
+
+fn fate_of_pair(position: Position, maker: Side, first: Threat, second: Threat) -> Fate {
+  proved require position.wins_with(maker, first.gap) and position.wins_with(maker, second.gap)
+  proved require first.gap != second.gap
+  claim match result {
+    :doubled(other) => other == second and is_doomed(position, maker.other())
+    :beatable(other, win) => other == second and position.wins_with(maker.other(), win)
+    else => false
+  }
+
+  if way_to_win(position, maker.other()) is some(win) { return :beatable(second, win) }
+
+  // Whichever square is taken, one of the two gaps is still open.
+  prove maker.other().other() == maker
+  prove every square: Square {
+    if position.is_free(square) { has_sure_win(position.after(maker.other(), square), maker) }
+  } by {
+    gap = if square == first.gap { second.gap } else { first.gap }
+    foresight.only_a_block_is_safe(position, maker.other(), gap, square)
+  }
+
+  :doubled(second)
+}
+
+fn fate_of_block(game: Game, maker: Side) -> Fate {
+  claim match result {
+    :blocked => never_had_a_win(game, maker)
+    :spared(move, win) => could_have_won(game, maker, move, win)
+    else => false
+  }
+
+  for move in 0..game.moves.size {
+    invariant every earlier in 0..move {
+      every square: Square { not could_have_won(game, maker, earlier, square) }
+    }
+
+    if game.mover(move) == maker and way_to_win(game.position_after(move), maker) is some(win) {
+      return :spared(move, win)
+    }
+  }
+
+  :blocked
+}
+
+fn way_to_win(position: Position, side: Side) -> Square? {
+  claim match result {
+    some(win) => position.wins_with(side, win)
+    none => every square: Square { not position.wins_with(side, square) }
+  }
+
+  squares.first_where(square => position.wins_with(side, square))
 }
 
 // The ninth move is no choice at all, so an earlier block makes a better story. So does a threat
@@ -134,7 +200,7 @@ fn closest_call(game: Game) -> TurningPoint? {
     maker = game.mover(move).other()
     if threats_by(maker, game.position_after(move)).first_where(it => it.gap == square)
         is some(threat) {
-      blocks.push(TurningPoint { move, maker, threat, fate: :blocked })
+      blocks.push(TurningPoint { move, maker, threat, fate: fate_of_block(game, maker) })
     }
   }
 

@@ -80,8 +80,14 @@ fn check_story(game: Game, outcome: Outcome) {
 
   gaps = position.free_squares().count(square => position.wins_with(point.maker, square))
   match point.fate {
-    :blocked => expect outcome == :drawn and game.moves[point.move] == point.threat.gap
+    :blocked | :spared(_, _) =>
+      expect outcome == :drawn and game.moves[point.move] == point.threat.gap
     :missed => expect outcome == :won(point.maker) and gaps == 1
-    :doubled(second) => expect outcome == :won(point.maker) and second.gap != point.threat.gap
+    :doubled(second) | :beatable(second, _) => {
+      expect outcome == :won(point.maker) and second.gap != point.threat.gap
+    }
   }
+
+  // The ninth move is the last, so a threat that's only blocked then wasn't stopped just in time.
+  if point.fate == :blocked { expect point.move < 8 }
 }
