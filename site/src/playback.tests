@@ -118,6 +118,13 @@ test "pausing, or choosing a chapter, stops the story there" {
   expect headline(tab) == "What the Consul saw"
 }
 
+test "choosing the chapter that's playing stops the story there too" {
+  tab = watch_a_loss()
+  turn_to_chapter(tab, 1)
+  wait(30s)
+  expect headline(tab) == "Back to move 5"
+}
+
 test "leaving in the middle of a change goes back to the finished game" {
   tab = watch_a_loss()
   wait(14s)  // The third chapter starts after 13.2 seconds.
