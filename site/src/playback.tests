@@ -125,6 +125,30 @@ test "choosing the chapter that's playing stops the story there too" {
   expect headline(tab) == "Back to move 5"
 }
 
+test "whichever chapter is chosen, however and whenever, it stays until Play is pressed" {
+  (chosen, delay, is_by_key) = (each(1..=5), each(0s, 7s), each(false, true))
+  tab = watch_a_loss()
+  tab.set_frame_rate(2)
+  wait(delay)
+  target = css("[role=tab]:nth-child({chosen})")
+  if is_by_key { tab.press_in(target, "enter") } else { tab.click(target) }
+  wait(12s)
+  expect tab.attribute(target, "aria-selected") == "true" and not tab.is_visible("Pause")
+
+  tab.click(if chosen == 5 { "Watch again" } else { "Play" })
+  wait(12s)
+  expect tab.attribute(target, "aria-selected") == "false"
+}
+
+test "an arrow key that lands on the chapter that's playing stops the story there" {
+  tab = watch_a_loss()
+  tab.focus(css("[role=tab]:nth-child(1)"))
+  wait(7s)
+  tab.press("right")
+  wait(30s)
+  expect headline(tab) == "What you faced"
+}
+
 test "leaving in the middle of a change goes back to the finished game" {
   tab = watch_a_loss()
   wait(14s)  // The third chapter starts after 13.2 seconds.
