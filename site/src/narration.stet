@@ -25,6 +25,7 @@ pub view Narration(chapter: Chapter) {
   </div>
 }
 
+// A click on the tab that's already selected sends no `on.select`, but does bring it the focus.
 pub view ChapterTabs() {
   <tabs.Tabs
     id="boards"
@@ -32,6 +33,7 @@ pub view ChapterTabs() {
     items={List.filled_by(playback.chapters.size, i => i)}
     selected={playback.position}
     on.select={playback.turn_to(value)}
+    on.focusin={playback.pause()}
   >
     view label(i) {
       chapter = playback.chapters.get(i) else return

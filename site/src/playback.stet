@@ -24,8 +24,10 @@ pub fn close() {
 // Someone who chooses a chapter gets to stay on it.
 pub fn turn_to(chosen: Int) {
   @position = chosen
-  @is_playing = false
+  pause()
 }
+
+pub fn pause() { @is_playing = false }
 
 pub fn play_or_pause() {
   if @is_at_end { @position = 0 }
