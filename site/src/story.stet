@@ -14,6 +14,7 @@ const secret =
     + " You have been playing noughts and crosses"
 
 pub fn tell(summit: Summit) -> List<Chapter> {
+  require summit.game.is_over()
   claim if turning_point.find(summit.game) is some(point) { shows(result, point, summit) }
   claim every chapter in result {
     identical(chapter.scene.deal, summit.deal) and not chapter.scene.is_playable
