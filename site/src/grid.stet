@@ -28,7 +28,12 @@ pub table Side.other(self) -> Side {
 
 claim every side: Side { side.other() != side }
 
-pub fn are_different(a: Square, b: Square, c: Square) -> Bool { a != b and b != c and a != c }
+pub fn are_different(a: Square, b: Square, c: Square) -> Bool {
+  // `verify` and its claim both skip any three that this turns down, so they'd miss a slip in it.
+  claim result == (squares.count(it => it == a or it == b or it == c) == 3)
+
+  a != b and b != c and a != c
+}
 
 // Whether these are the three squares of one line, in any order.
 pub fn are_in_line(a: Square, b: Square, c: Square) -> Bool {
