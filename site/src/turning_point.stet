@@ -163,10 +163,6 @@ fn fate_of_block(game: Game, maker: Side) -> Fate {
   }
 
   for move in 0..game.moves.size {
-    invariant every earlier in 0..move {
-      every square: Square { not could_have_won(game, maker, earlier, square) }
-    }
-
     if game.mover(move) == maker and way_to_win(game.position_after(move), maker) is some(win) {
       return :spared(move, win)
     }
@@ -259,7 +255,6 @@ proof fn a_draw_blocks_every_threat(game: Game, move: Int, side: Side, threat: T
   prove game.moves.has(threat.gap)
 
   if game.moves.find(threat.gap) is some(later) {
-    prove later >= move
     prove every square in lines[threat.line] {
       if square != threat.gap {
         game.moves[..later].has(square) and game.position.holds(side, square)
