@@ -10,12 +10,25 @@ bracing and unhurried is Ambrosia Way!"
 
 It's written in Stet, whose pages are experimental. This one has only been tried in Chromium.
 
+## Questions for the owner
+
+The spec doesn't settle these, so each says what the page does today.
+
+- **Should a game outlast a reload?** It doesn't: the moves and the choice of rival are lost without
+  a warning, and only the boards come back. They could be kept in the tab's storage.
+- **Whose view should the reveal show after a swap?** It shows the threat's maker at the board
+  opposite the one where it had to be answered. If the boards were swapped in between, that isn't
+  the board that they made it on. Using that one would sometimes show the same board twice.
+- **Should friends keep their boards from one summit to the next?** Whoever opens gets the board
+  that was showing, so the two may change places. Blue could always keep the same one.
+
 ## Playing
 
 - Click a card or a road to claim it, or use Tab and Enter.
 - The tabs above the board swap views at any time. Your rival always has the other one.
 - When the game ends, **Reveal what happened** goes back to the threat that it turned on. You see it
   on the board where it had to be spotted, then across the table, and then as the interpreter did.
+  Choosing a chapter, or tabbing to the chapters, pauses it.
 - **New summit** deals new boards. You can play one of three computer rivals, or a friend at the
   same screen, which changes boards after each move.
 - The page's address is a link to the boards that are on it. Nothing is saved, so a reload starts
@@ -48,10 +61,12 @@ grievance or a town is a line.
   The lists of grievances and virtues in them are only tested, and so is the page's asking for the
   right move's words.
 - **The reveal.** Whoever opened, the threat that it picks was really there, was made by the side
-  that it says, and was really missed, doubled or blocked. It finds none only in a draw that never
+  that it says, and was really missed, doubled or blocked. A double threat counts as hopeless only
+  if every move lost, and a block as in time only if the threat's maker never had a win to take.
+  Otherwise it finds a win that was really passed up. It finds no threat only in a draw that never
   had one. It goes back to that position on the board where the threat had to be answered, and
   lights it there, on the other board and on the grid. Which block a draw is told by, the story of a
-  draw without a threat, and the story's sentences are only tested.
+  draw without a threat, what the last chapter lights, and the story's sentences are only tested.
 
 **Checked on every deal.** The first two of those hold because the dealer checks its own boards and
 labels, and would panic rather than use bad ones. The checks are proved, and the dealer isn't.
@@ -66,6 +81,8 @@ labels, and would panic rather than use bad ones. The checks are proved, and the
 - The page itself, by example games: the dialog, the timers, a friend's turn at the screen, that a
   click claims the piece that it lands on, and all that's drawn. In summit 7, that includes every
   card, road and translation, and every label on the grid.
+- Where two roads run close, the pointer is on the one that shows. That's tried on the atlas's five
+  plans, of which the other 15 are reflections.
 - The story's sentences name the right envoy and pieces, in generated games with swaps at any move.
 
 ## The code
