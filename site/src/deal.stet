@@ -153,6 +153,15 @@ fn Deal.stops(self, square: Square) -> List<Point> {
   claim result.size == route.size
     and every i, line in route { identical(result[i], @plan.sites[line].at) }
 
+  // A town stands for just one line, so the road's towns settle which lines are on its route.
+  prove every line: Line {
+    route.has(line) == @boards.roads[square].towns.has(@town(line))
+  } by {
+    prove every other: Line { (@town(other) == @town(line)) == (other == line) } by {
+      no_two_towns_are_alike(self, other, line)
+    }
+  }
+
   @boards.roads[square].towns.map(town => @site_of(town).at)
 }
 
