@@ -12,15 +12,12 @@ It's written in Stet, whose pages are experimental. This one has only been tried
 
 ## Questions for the owner
 
-The spec doesn't settle these, so each says what the page does today.
+The ticket for the debrief doesn't quite settle these, so each says what the page does today.
 
-- **Should a game outlast a reload?** It doesn't: the moves and the choice of rival are lost without
-  a warning, and only the boards come back. They could be kept in the tab's storage.
-- **Whose view should the reveal show after a swap?** It shows the threat's maker at the board
-  opposite the one where it had to be answered. If the boards were swapped in between, that isn't
-  the board that they made it on. Using that one would sometimes show the same board twice.
-- **Should friends keep their boards from one summit to the next?** Whoever opens gets the board
-  that was showing, so the two may change places. Blue could always keep the same one.
+- **Should the debrief open on the grid when it's opened from the reveal?** It does, since that's the
+  view that was showing. It could open on the table's board instead.
+- **Which board should a new summit have, when it's called from the debrief?** It has the one that
+  the debrief was showing, or the table's if that was the grid. It could always have the table's.
 
 ## Playing
 
@@ -28,11 +25,44 @@ The spec doesn't settle these, so each says what the page does today.
 - The tabs above the board swap views at any time. Your rival always has the other one.
 - When the game ends, **Reveal what happened** goes back to the threat that it turned on. You see it
   on the board where it had to be spotted, then across the table, and then as the interpreter did.
-  Choosing a chapter, or tabbing to the chapters, pauses it.
+  Choosing a chapter, or tabbing to the chapters, pauses it. After a swap, it shows the threat's
+  maker at the board that they had when the threat was to be answered.
 - **New summit** deals new boards. You can play one of three computer rivals, or a friend at the
-  same screen, which changes boards after each move.
+  same screen, which changes boards after each move. Whichever friend opens gets the board that's
+  showing. During the reveal, that means the one on the table.
 - The page's address is a link to the boards that are on it. Nothing is saved, so a reload starts
-  those boards again, against the Consul.
+  those boards afresh against the Consul, as a first attempt.
+- On a phone, down to 360 by 640 or 844 by 390, the board, its words and its controls are on the
+  screen together. Only the minutes may need scrolling.
+
+### Going over a game
+
+A finished game offers **Go over the game**, and so does the reveal's last chapter. This debrief
+shows one move at a time, on the position just before it, with a dashed line round the piece that
+was taken. Back and Next step through the moves, and so does choosing one in the minutes.
+
+- An envoy's *prospect* is the win, draw or loss that they'd get if both played perfectly from
+  there. A *gaffe* is a move that makes its maker's prospect worse. The computer is judged too.
+- A gaffe's verdict gives the prospect before and after, and names and lights every piece that would
+  have kept it. Any other verdict gives the prospect, and lights nothing. If a move passed up an
+  immediate win, its verdict names every piece that would have won.
+- It opens at the last gaffe, or else at move 1, where it says that both envoys were flawless. The
+  minutes mark the gaffes only while it's open.
+- It opens on the view that was showing. Swapping keeps the move, and the verdict uses that view's
+  names, in alphabetical order.
+- The grid is a third view, with the cards' names, once the reveal has turned to it since the page
+  loaded. Until then nothing gives it away, not even the titles on the reveal's tabs.
+- **Back to the table** returns to the finished game and its view, unchanged.
+
+### Trying again
+
+At any move that a person made, the debrief offers **Try again from here**. That move and all later
+ones are taken back, and its maker is to play, on the board that they made it on.
+
+- The boards, the rival, the opener and the earlier minutes stay. The computer replies just as it
+  would to the same moves in a first attempt.
+- "Attempt 2", then 3 and so on, shows beside the summit's number, until there's a new summit. The
+  reveal and the debrief tell only of the current attempt.
 
 ## The rules that it keeps
 
