@@ -79,7 +79,7 @@ fn best_squares(rank: Rank, position: Position, side: Side) -> List<Square> {
 }
 
 // Whether `side`, whose turn it is, can win within this many of its turns, whatever the replies.
-fn can_force_win(position: Position, side: Side, turns: Int) -> Bool {
+pub fn can_force_win(position: Position, side: Side, turns: Int) -> Bool {
   decreases (free_count(position), 1)
   claim if result { has_sure_win(position, side) }
   claim if has_sure_win(position, side) and free_count(position) <= 2 * turns { result }
@@ -87,7 +87,8 @@ fn can_force_win(position: Position, side: Side, turns: Int) -> Bool {
   turns > 0 and position.free_squares().any(square => forces_win(position, side, square, turns))
 }
 
-fn forces_win(position: Position, side: Side, square: Square, turns: Int) -> Bool {
+// The same, for a win that begins with this square.
+pub fn forces_win(position: Position, side: Side, square: Square, turns: Int) -> Bool {
   proved require position.is_free(square) and turns > 0
   decreases (free_count(position), 0)
   spec is_sure =

@@ -1,0 +1,123 @@
+// Judges a move against perfect play. It's only shown the grid, so it's the same in every view.
+import ./foresight { has_sure_win, is_doomed, is_safe }
+import ./grid { Position, Side, Square, squares }
+import ./rival
+
+// What an envoy would get if both played perfectly.
+pub table Prospect | worth: Int {
+  loss             | -1
+  draw             | 0
+  win              | 1
+}
+
+pub data Verdict {
+  // The maker's prospect on each side of the move.
+  before: Prospect,
+  after: Prospect,
+  // For a gaffe, the squares that would have kept the prospect.
+  offered: List<Square>,
+  // The squares that would have won at once, unless the move did.
+  missed_wins: List<Square>,
+}
+
+pub fn Verdict.is_gaffe(self) -> Bool {
+  claim result == ((@before, @after) is (:win, :draw) | (:win, :loss) | (:draw, :loss))
+
+  @after.worth < @before.worth
+}
+
+// The prospect of the side whose turn it is.
+spec fn prospect(position: Position, side: Side) -> Prospect {
+  if has_sure_win(position, side) { return :win }
+  if is_doomed(position, side) { :loss } else { :draw }
+}
+
+// Its prospect once it has taken the square, when it's the other side's turn.
+spec fn prospect_after(position: Position, side: Side, square: Square) -> Prospect {
+  if position.wins_with(side, square) { return :win }
+  match prospect(position.after(side, square), side.other()) {
+    :win => :loss
+    :draw => :draw
+    :loss => :win
+  }
+}
+
+pub spec fn is_fair(verdict: Verdict, position: Position, side: Side, taken: Square) -> Bool {
+  verdict.before == prospect(position, side)
+    and verdict.after == prospect_after(position, side, taken)
+    and every square: Square {
+      verdict.offered.has(square)
+        == (verdict.is_gaffe()
+          and position.is_free(square)
+          and prospect_after(position, side, square) == verdict.before)
+    }
+    and every square: Square {
+      verdict.missed_wins.has(square)
+        == (position.wins_with(side, square) and not position.wins_with(side, taken))
+    }
+}
+
+pub fn judge(position: Position, side: Side, taken: Square) -> Verdict {
+  require position.is_free(taken)
+  claim is_fair(result, position, side, taken)
+
+  // Nobody is blamed for a win, or when there was nothing better to do.
+  claim if position.wins_with(side, taken) or is_doomed(position, side) { not result.is_gaffe() }
+  claim result.is_gaffe() == not result.offered.is_empty()
+
+  // The advice is never the same mistake, or a way to lose.
+  claim every square in result.offered { square != taken and is_safe(position, side, square) }
+
+  (before, after) = (best_prospect(position, side), prospect_of_taking(position, side, taken))
+  Verdict {
+    before,
+    after,
+    offered: if after == before { [] } else { squares_giving(position, side, before) },
+    missed_wins: if position.wins_with(side, taken) { [] } else { winning_squares(position, side) },
+  }
+}
+
+fn best_prospect(position: Position, side: Side) -> Prospect {
+  proved require any square: Square { position.is_free(square) }
+  claim result == prospect(position, side)
+
+  // It's the best that any move can do.
+  claim any square: Square {
+    position.is_free(square) and prospect_after(position, side, square) == result
+  }
+
+  claim every square: Square {
+    if position.is_free(square) { prospect_after(position, side, square).worth <= result.worth }
+  }
+
+  if not squares_giving(position, side, :win).is_empty() { return :win }
+  if squares_giving(position, side, :draw).is_empty() { :loss } else { :draw }
+}
+
+fn squares_giving(position: Position, side: Side, wanted: Prospect) -> List<Square> {
+  claim every square: Square {
+    result.has(square)
+      == (position.is_free(square) and prospect_after(position, side, square) == wanted)
+  }
+
+  position.free_squares().filter(square => prospect_of_taking(position, side, square) == wanted)
+}
+
+fn winning_squares(position: Position, side: Side) -> List<Square> {
+  claim every square: Square { result.has(square) == position.wins_with(side, square) }
+
+  squares.filter(square => position.wins_with(side, square))
+}
+
+// No game gives a side more turns than this, so a search that's this deep misses nothing.
+const most_turns = 5
+
+fn prospect_of_taking(position: Position, side: Side, square: Square) -> Prospect {
+  proved require position.is_free(square)
+  claim result == prospect_after(position, side, square)
+
+  next = position.after(side, square)
+  proof foresight.the_doomed_have_no_sure_win(next, side.other())
+  if rival.forces_win(position, side, square, most_turns) { return :win }
+  if rival.can_force_win(next, side.other(), most_turns) { :loss } else { :draw }
+}
