@@ -3,7 +3,7 @@ import ./grid { Side, Square, lines, squares }
 import ./summit { Opponent }
 
 // Plays summit 7 against the consul. Its grid is drawn in helpers.tests.
-fn played(board: Board, picks: [Square]) -> Summit {
+pub fn played(board: Board, picks: [Square]) -> Summit {
   var summit = Summit(Deal(7), :computer(:consul), :blue, board)
   for square in picks {
     expect summit.pick(square)
@@ -102,7 +102,7 @@ test "after a swap in the middle of the game, the story starts on the board that
 
 // Plays a whole game. A move's turn says whether to swap boards first, and which free square a
 // person takes. It also returns the board that was showing at each move.
-fn play_out(start: Summit, turns: [(Bool, Square); 9]) -> (Summit, List<Board>) {
+pub fn play_out(start: Summit, turns: [(Bool, Square); 9]) -> (Summit, List<Board>) {
   var summit = start, showing = List<Board>()
   for (swaps, choice) in turns {
     if swaps { summit.swap_boards() }
@@ -121,7 +121,7 @@ fn play_out(start: Summit, turns: [(Bool, Square); 9]) -> (Summit, List<Board>) 
 }
 
 // The squares that a text names, in the words of one board.
-fn named_in(text: Str, deal: Deal, board: Board) -> List<Square> {
+pub fn named_in(text: Str, deal: Deal, board: Board) -> List<Square> {
   squares.filter(square => {
     subject = deal.boards.cards[square].subject
     if board == :cards {

@@ -6,9 +6,9 @@ import ./phrasebook { Grievance, Town }
 import ./summit { Board, Opponent, Summit }
 
 // Joins words as in "cold, late and damp".
-pub fn listed(words: [Text]) -> Text {
+pub fn listed(words: [Text], joiner: Str = "and") -> Text {
   last = words.last() else return ""
-  if words.size == 1 { last } else { "{words[..words.size - 1].join(", ")} and {last}" }
+  if words.size == 1 { last } else { "{words[..words.size - 1].join(", ")} {joiner} {last}" }
 }
 
 pub fn complaint(card: Card) -> Text {
