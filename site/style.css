@@ -18,14 +18,18 @@
   --land: #f0efd2;
   --curb: #5d5138;
   --gold: #f5b81f;
+  --blue: #24559c;
+  --red: #ad2f27;
 }
 
 html, body { background: light-dark(#f6efdf, #1b1915); }
 p, h1, h2, h3 { margin: 0; }
 .summit button:not(.primary, .ghost, [role="tab"]) { border: 1px solid var(--rule); }
 
-.blue { --side: #24559c; --side-tint: #dbe7f8; --on-side: #fff; }
-.red { --side: #ad2f27; --side-tint: #f9ddd6; --on-side: #fff; }
+.blue { --side: var(--blue); --side-tint: #dbe7f8; --on-side: #fff; }
+.red { --side: var(--red); --side-tint: #f9ddd6; --on-side: #fff; }
+[data-taker="blue"] { --taker: var(--blue); }
+[data-taker="red"] { --taker: var(--red); }
 
 /* Each road has its own tint, so that the eye can follow it through a town. None is blue or red. */
 .tint-0 { --tint: #ffe28a; }

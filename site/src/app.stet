@@ -1,16 +1,21 @@
 import icons { Icon }
 import widgets/tabs
 
-import ./blend
+import ./blend { Form, form_of }
+import ./debriefing { Debriefing }
 import ./interpreter { Aside }
 import ./invitation { Invitation, Terms }
 import ./minutes { Minutes }
 import ./narration { ChapterTabs, Narration }
 import ./playback
+import ./review
 import ./session
 import ./stage { Stage }
-import ./summit { Board }
 import ./wording
+
+// The story and the debrief borrow the table's stage, so each picks up from whatever was showing.
+live scene = playback.chapter?.scene else review.current?.scene() else session.picture
+live form = playback.chapter?.form else review.current?.form else form_of(session.current.showing)
 
 view Page() {
   var is_inviting = false
@@ -18,6 +23,8 @@ view Page() {
   fn begin(terms: Terms) {
     @is_inviting = false
     playback.close()
+    if review.current?.form.board() is some(board) { session.show(board) }
+    review.close()
     session.begin(terms.opponent, terms.opener)
   }
 
@@ -33,14 +40,20 @@ view Page() {
       </div>
     </header>
     <section class="briefing">
-      if playback.chapter is some(chapter) { <Narration chapter={chapter}/> } else { <Status/> }
+      if playback.chapter is some(chapter) {
+        <Narration chapter={chapter}/>
+      } else if review.current is some(debrief) {
+        <Debriefing debrief={debrief}/>
+      } else {
+        <Status/>
+      }
     </section>
     <div class="table">
       if playback.chapter is none { <BoardTabs/> } else { <ChapterTabs/> }
       <tabs.Panel id="boards"><Table/></tabs.Panel>
     </div>
     <div class="notes">
-      if playback.chapter is none {
+      if playback.chapter is none and review.current is none {
         <Aside words={wording.aside(session.current)} cue={session.current.game.moves.size}/>
       }
       <Minutes summit={session.current}/>
@@ -65,33 +78,44 @@ view Status() {
       <button class="primary" autofocus on.click={playback.start(session.current)}>
         <Icon name={icons.eye}/>"Reveal what happened"
       </button>
+      <button on.click={review.start(session.current, @form)}>"Go over the game"</button>
     </div>
   }
 }
 
 view BoardTabs() {
+  live forms = Form.all.filter(it => it != :grid)
+
+  fn show(chosen: Form) {
+    if review.current is not none {
+      review.show(chosen)
+    } else if chosen.board() is some(board) {
+      session.show(board)
+    }
+  }
+
   <tabs.Tabs
     id="boards"
     aria-label="Your board"
-    items={Board.all}
-    selected={session.current.showing}
-    on.select={session.show(value)}
+    items={@forms}
+    selected={@form}
+    on.select={show(value)}
   >
-    view label(board) {
-      match board {
+    view label(each) {
+      match each {
         :cards => { <Icon name={icons.frown}/> "Complaints" }
         :map => { <Icon name={icons.map}/> "Compliments" }
+        :grid => { <Icon name={icons.grid_3x3}/> "Grid" }
       }
     }
   </tabs.Tabs>
 }
 
-// The story borrows the same stage, so that it picks up from whatever was showing.
 view Table() {
   <Stage
     key={session.current.deal.number}
-    scene={playback.chapter?.scene else session.picture}
-    form={playback.chapter?.form else blend.form_of(session.current.showing)}
+    scene={@scene}
+    form={@form}
     change_time={if playback.chapter is none { 1200ms } else { 2600ms }}
     on.pick={session.pick(value)}
   />

@@ -11,6 +11,14 @@ pub table form_of(board: Board) -> Form {
 
 claim every board: Board { form_of(board).name == board.name }
 
+pub table Form.board(self) -> Board? {
+  :cards => :cards
+  :map   => :map
+  :grid  => none
+}
+
+claim every board: Board { form_of(board).board() == board }
+
 // A form's lettering fades while its weight is within this much of 1, and only then do the pieces
 // start to move.
 const fade = 0.16

@@ -60,6 +60,9 @@ pub view Cards(scene: Scene, on.pick: Square) {
         card={card}
         stamp={scene.position.owners[square].map(side => wording.stamp(scene.opponent, side))}
       />
+      if scene.taker(square) is not none {
+        <rect class="taking" x="-91" y="-91" width="182" height="182" rx="3"/>
+      }
     </Piece>
   }
 }

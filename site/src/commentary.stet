@@ -1,7 +1,6 @@
 // What the interpreter says about the move that a debrief is showing.
 import ./debrief { Debrief }
 import ./grid { Square }
-import ./summit { Board }
 import ./wording { called, listed, piece_name, sentence }
 
 pub fn title(debrief: Debrief) -> Text { "Move {debrief.move + 1}, by {maker(debrief)}" }
@@ -46,6 +45,6 @@ fn maker(debrief: Debrief) -> Text {
 
 // The names are sorted, since the order of the squares would hint at the grid.
 fn any_of(debrief: Debrief, squares: [Square]) -> Text {
-  board: Board = if debrief.form == :map { :map } else { :cards }
+  board = debrief.form.board() else :cards
   listed(squares.map(square => piece_name(debrief.summit.deal, square, board)).sorted(), "or")
 }

@@ -2,7 +2,7 @@ import ./blend { Form }
 import ./deal { Deal, Number }
 import ./grid { Side, squares }
 import ./story { named_in, play_out, played }
-import ./summit { Opponent, Summit }
+import ./summit { Board, Opponent, Summit }
 
 // Two friends play summit 7, whose grid is drawn in helpers.tests.
 fn between_friends(moves: [Square]) -> Summit {

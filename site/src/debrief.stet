@@ -1,10 +1,13 @@
 // A finished summit that's being gone over, a move at a time.
 import ./blend { Form }
 import ./game { Game }
+import ./grid { Square }
+import ./scene { Move, Scene, scene_of }
 import ./summit { Summit }
 import ./verdict { Verdict, is_fair, judge }
 
-// It has its own copy of the summit and its own view, so nothing that's done here reaches the table.
+// It has its own copy of the summit and its own view, so nothing that's done here reaches the
+// table.
 pub type Debrief {
   pub readonly summit: Summit,
   pub readonly verdicts: List<Verdict>,
@@ -70,4 +73,23 @@ pub fn Debrief.is_flawless(self) -> Bool {
   claim result == every verdict in @verdicts { not verdict.is_gaffe() }
 
   not @verdicts.any(verdict => verdict.is_gaffe())
+}
+
+// The position just before the move. It's the same in every view.
+pub fn Debrief.scene(self) -> Scene {
+  claim identical(result.deal, @summit.deal) and not result.is_playable
+  claim result.position == @summit.game.position_after(@move)
+  claim every square: Square {
+    result.is_wanted(square) == @verdicts[@move].offered.has(square)
+      and result.taker(square)
+        == if square == @summit.game.moves[@move] { some(@summit.game.mover(@move)) } else { none }
+  }
+
+  Scene {
+    ..scene_of(@summit),
+    position: @summit.game.position_after(@move),
+    lit: [],
+    next_move: Move { maker: @summit.game.mover(@move), square: @summit.game.moves[@move] },
+    offered: @verdicts[@move].offered,
+  }
 }

@@ -50,3 +50,12 @@ pub fn win(tab: BrowserTab) {
 pub fn draw(tab: BrowserTab) {
   for subject in ["parrot", "castle", "garden", "navy", "coffee"] { play_card(tab, subject) }
 }
+
+// Loses as above, and opens the debrief.
+pub fn go_over_a_loss() -> BrowserTab {
+  tab = open_summit()
+  tab.set_frame_rate(5)
+  lose(tab)
+  tab.click("Go over the game")
+  tab
+}

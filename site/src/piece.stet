@@ -9,9 +9,10 @@ pub view Piece(scene: Scene, square: Square, label: Str, on.pick, children: view
   live owner = scene.position.owners[square]
   live is_open = scene.is_open(square)
 
+  // Tab skips a debrief's pieces, since the focus would light one as if it were being offered.
   <g
     role="button"
-    tabindex={if @owner is none { 0 } else { -1 }}
+    tabindex={if @owner is none and scene.next_move is none { 0 } else { -1 }}
     aria-label={label}
     aria-description={@owner.map(side => wording.stamp(scene.opponent, side))}
     aria-disabled={not @is_open}
@@ -19,7 +20,8 @@ pub view Piece(scene: Scene, square: Square, label: Str, on.pick, children: view
     class.blue={@owner == Side.blue}
     class.red={@owner == Side.red}
     class.dim={scene.is_dim(square)}
-    class.wanted={scene.is_lit(square) and @owner is none}
+    class.wanted={scene.is_wanted(square)}
+    data-taker={scene.taker(square)?.name}
     on.click={if @is_open { on.pick() }}
     on.keydown.enter.prevent={if @is_open { on.pick() }}
     on.keydown.space.prevent={if @is_open { on.pick() }}

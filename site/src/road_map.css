@@ -21,6 +21,7 @@
 }
 
 .road-piece:focus-visible .halo, :global(.wanted) .halo { stroke: var(--gold); }
+.road-piece:global([data-taker]) .halo { stroke: var(--taker); stroke-dasharray: 18 8; }
 
 .road-name { fill: var(--on-side, var(--ink)); font-size: 19px; font-style: italic; text-anchor: middle; }
 

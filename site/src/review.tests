@@ -1,0 +1,95 @@
+import test_tabs { BrowserTab, css, wait }
+
+import ./helpers { go_over_a_loss, headline, lose, open_summit, play_card, swap_to }
+
+with test_tabs
+
+fn verdict(tab: BrowserTab) -> Text { tab.texts(css(".bubble")).join("") }
+
+test "the debrief is only offered once the game is over" {
+  tab = open_summit()
+  play_card(tab, "parrot")
+  expect not tab.is_visible("Go over the game")
+  play_card(tab, "railway")
+  play_card(tab, "coffee")
+  expect tab.is_visible("Go over the game")
+}
+
+test "a loss is shown just before the last gaffe, with the better cards lit" {
+  tab = go_over_a_loss()
+  expect headline(tab) == "Move 3, by you"
+  expect verdict(tab)
+    == "You took the railway, a gaffe that turned a win into a loss."
+      + " The garden, the speech or the weather would have kept the win."
+  expect tab.texts(css(".blue .subject")) == ["parrot is"]
+  expect tab.texts(css(".red .subject")) == ["hotel is"]
+  expect tab.texts(css("[data-taker=blue]:has(.taking) .subject")) == ["railway is"]
+  expect tab.texts(css(".wanted .subject")).sorted() == ["garden is", "speech is", "weather is"]
+  expect tab.count(css(".open, .dim, .tag")) == 0
+
+  tab.click("Back")
+  expect headline(tab) == "Move 2, by the Consul" and tab.count(css(".red .subject")) == 0
+  expect tab.texts(css("[data-taker=red] .subject")) == ["hotel is"]
+  expect tab.texts(css(".wanted .subject")) == ["speech is"]
+}
+
+test "Back and Next step through the moves by keyboard, and stop at the ends" {
+  tab = go_over_a_loss()
+  expect tab.is_focused("Next")
+  for number in [4, 5, 6, 6] {
+    tab.press("enter")
+    expect headline(tab).starts_with("Move {number},") and tab.count(css(".wanted")) == 0
+    expect tab.count(css(".seal")) == number - 1 and tab.is_disabled("Next") == (number == 6)
+  }
+
+  tab.press("shift+tab")
+  for number in [5, 4, 3, 2, 1, 1] {
+    tab.press("space")
+    expect headline(tab).starts_with("Move {number},") and tab.is_disabled("Back") == (number == 1)
+  }
+
+  expect tab.is_focused("Back")
+}
+
+test "a swap keeps the move, and uses the roads' names" {
+  tab = go_over_a_loss()
+  swap_to(tab, "Compliments")
+  expect headline(tab) == "Move 3, by you" and verdict(tab).starts_with("You took Marvel Mile,")
+  expect tab.texts(css("[data-taker] .road-name")) == ["Marvel Mile"]
+  expect tab.texts(css(".wanted .road-name")) == ["Eden Walk", "Eloquent Row", "Halcyon Drive"]
+  expect tab.texts(css("[role=tab]")) == ["Complaints", "Compliments"]
+}
+
+test "it opens on the view that was showing, and leaves the table just as it was" {
+  (first, other, piece) =
+    each(("Complaints", "Compliments", ".card-piece"), ("Compliments", "Complaints", ".road-piece"))
+  tab = open_summit()
+  tab.set_frame_rate(5)
+  lose(tab)
+  swap_to(tab, first)
+  table = tab.screen()
+
+  tab.click("Go over the game")
+  expect tab.count(css("{piece}.wanted")) == 3
+  tab.press_in(css("{piece}[data-taker]"), "enter")
+  tab.click("Back")
+  swap_to(tab, other)
+  tab.click("Back to the table")
+  wait(5s)
+  expect tab.screen() == table and tab.is_focused("Reveal what happened")
+  expect tab.count(css("{piece}.blue")) == 3 and tab.count(css(".wanted, [data-taker]")) == 0
+
+  tab.click("Go over the game")
+  expect headline(tab) == "Move 3, by you"
+}
+
+test "a new summit ends the debrief, on the board that it was showing" {
+  tab = go_over_a_loss()
+  swap_to(tab, "Compliments")
+  tab.click("New summit")
+  tab.click("Cancel")
+  expect headline(tab) == "Move 3, by you"
+  tab.click("New summit")
+  tab.click("Begin")
+  expect headline(tab) == "Your move." and tab.count(css(".road-piece.open")) == 9
+}
