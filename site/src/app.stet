@@ -28,6 +28,13 @@ view Page() {
     session.begin(terms.opponent, terms.opener)
   }
 
+  // On a phone, the minutes are a long way below the verdict.
+  fn go_to_move(move: Int) {
+    if review.current is none { return }
+    review.turn_to(move)
+    Window.scroll_into_view("briefing")
+  }
+
   <main class="summit">
     <header class="masthead">
       <h1>"Lost in " <em>"Polite"</em> " Translation"</h1>
@@ -39,7 +46,7 @@ view Page() {
         </button>
       </div>
     </header>
-    <section class="briefing">
+    <section id="briefing" class="briefing">
       if playback.chapter is some(chapter) {
         <Narration chapter={chapter}/>
       } else if review.current is some(debrief) {
@@ -56,7 +63,7 @@ view Page() {
       if playback.chapter is none and review.current is none {
         <Aside words={wording.aside(session.current)} cue={session.current.game.moves.size}/>
       }
-      <Minutes summit={session.current}/>
+      <Minutes summit={session.current} debrief={review.current} on.choose={go_to_move(value)}/>
     </div>
     if @is_inviting {
       <Invitation

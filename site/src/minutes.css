@@ -16,3 +16,7 @@ li:first-child p + p { animation: arrive 400ms 350ms backwards; }
 small { color: var(--muted-foreground); font-size: 0.78rem; }
 .on-cards { font-family: var(--font-typed); font-size: 0.85rem; letter-spacing: -0.03em; }
 .on-map { font-style: italic; }
+
+li:has(button) { padding-block: 0.15rem 0.3rem; cursor: pointer; }
+li:has([aria-current="step"]) { background: color-mix(in srgb, var(--gold) 20%, transparent); }
+li button { font-weight: bold; }

@@ -1,36 +1,51 @@
 // The interpreter's minutes of every move as it was said and as it was heard.
+import ./debrief { Debrief }
 import ./summit { Board, Summit }
 import ./wording
 
-pub view Minutes(summit: Summit) {
+// During a debrief, each move can be chosen, and the gaffes are marked.
+pub view Minutes(summit: Summit, debrief: Debrief?, on.choose: Int) {
   <section class="minutes" aria-label="The interpreter's minutes">
     if summit.game.moves.is_empty() {
       <p class="blank">
         "Nothing has been said yet. Take turns to claim one at a time, and the first envoy to hold a set of three wins."
       </p>
     }
-    <ol aria-live="polite" reversed>
-      for move in reverse 0..summit.game.moves.size { <Entry summit={summit} move={move}/> }
+    <ol aria-live={if debrief is none { "polite" } else { "off" }} reversed>
+      for move in reverse 0..summit.game.moves.size {
+        <Entry summit={summit} move={move} debrief={debrief} on.choose={on.choose(move)}/>
+      }
     </ol>
   </section>
 }
 
-view Entry(summit: Summit, move: Int) {
+view Entry(summit: Summit, move: Int, debrief: Debrief?, on.choose) {
   live side = summit.game.mover(move)
   live board = summit.made_on[move]
   live square = summit.game.moves[move]
 
+  // The button is for the keyboard, and a click anywhere else on the entry does the same.
   <li class={@side.name}>
-    <Utterance
-      who="{wording.name(summit, @side)} said"
-      board={@board}
-      words={wording.speech(summit.deal, @square, @board)}
-    />
-    <Utterance
-      who="{wording.name(summit, @side.other())} heard"
-      board={@board.other()}
-      words={wording.speech(summit.deal, @square, @board.other())}
-    />
+    <div role="presentation" on.click={on.choose()}>
+      if debrief?.verdicts.get(move) is some(verdict) {
+        <div class="row">
+          <button class="link" aria-current={if debrief?.move == move { "step" } else { "false" }}>
+            "Move {move + 1}"
+          </button>
+          if verdict.is_gaffe() { <span class="badge warning">"Gaffe"</span> }
+        </div>
+      }
+      <Utterance
+        who="{wording.name(summit, @side)} said"
+        board={@board}
+        words={wording.speech(summit.deal, @square, @board)}
+      />
+      <Utterance
+        who="{wording.name(summit, @side.other())} heard"
+        board={@board.other()}
+        words={wording.speech(summit.deal, @square, @board.other())}
+      />
+    </div>
   </li>
 }
 

@@ -2,7 +2,7 @@ import test_tabs { css }
 
 import ./deal { Deal }
 import ./grid { Square }
-import ./helpers { number_of, open_summit, play_card, play_road, swap_to }
+import ./helpers { go_over_a_loss, headline, number_of, open_summit, play_card, play_road, swap_to }
 
 with test_tabs
 
@@ -88,4 +88,26 @@ test "a whole game that red opens is minuted with the right speaker and board fo
     expected.insert(1, "{hearer} heard {wording.speech(deal, square, board.other())}")
     expect tab.texts(css(".minutes li p")) == expected
   }
+}
+
+test "the minutes mark the gaffes, in the debrief only" {
+  tab = go_over_a_loss()
+  expect tab.texts(css(".minutes li:has(.badge) button")) == ["Move 3", "Move 2"]
+  expect tab.texts(css(".minutes .badge")) == ["Gaffe", "Gaffe"]
+  tab.click("Back to the table")
+  tab.click(css(".minutes li:first-child"))
+  expect tab.count(css(".minutes .badge, .minutes button")) == 0
+  expect headline(tab) == "The Consul won!"
+  tab.click("Reveal what happened")
+  expect tab.count(css(".minutes .badge, .minutes button")) == 0
+}
+
+test "a move can be chosen in the minutes, by pointer or key" {
+  tab = go_over_a_loss()
+  expect tab.texts(css(".minutes [aria-current=step]")) == ["Move 3"]
+  tab.click(css(".minutes q", text: "Your coffee is loud and wobbly."))
+  expect headline(tab) == "Move 5, by you"
+  tab.press_in("Move 2", each("enter", "space"))
+  expect headline(tab) == "Move 2, by the Consul" and tab.is_focused("Move 2")
+  expect tab.texts(css(".minutes [aria-current=step]")) == ["Move 2"]
 }
