@@ -17,6 +17,11 @@ import ./wording
 live scene = playback.chapter?.scene else review.current?.scene() else session.picture
 live form = playback.chapter?.form else review.current?.form else form_of(session.current.showing)
 
+fn go_over() {
+  review.start(session.current, @form)
+  playback.close()
+}
+
 view Page() {
   var is_inviting = false
 
@@ -48,7 +53,7 @@ view Page() {
     </header>
     <section id="briefing" class="briefing">
       if playback.chapter is some(chapter) {
-        <Narration chapter={chapter}/>
+        <Narration chapter={chapter} on.go_over={go_over()}/>
       } else if review.current is some(debrief) {
         <Debriefing debrief={debrief}/>
       } else {
@@ -85,13 +90,14 @@ view Status() {
       <button class="primary" autofocus on.click={playback.start(session.current)}>
         <Icon name={icons.eye}/>"Reveal what happened"
       </button>
-      <button on.click={review.start(session.current, @form)}>"Go over the game"</button>
+      <button on.click={go_over()}>"Go over the game"</button>
     </div>
   }
 }
 
 view BoardTabs() {
-  live forms = Form.all.filter(it => it != :grid)
+  live has_grid = review.current is not none and playback.has_shown_grid
+  live forms = Form.all.filter(it => it != :grid or @has_grid)
 
   fn show(chosen: Form) {
     if review.current is not none {

@@ -12,7 +12,6 @@
 .subject { font-size: 25px; font-weight: bold; letter-spacing: -0.5px; }
 .bullet { fill: var(--side, #a88d55); }
 .grievance { font-size: 23px; letter-spacing: -0.8px; }
-.taking { fill: none; stroke: var(--taker); stroke-width: 10; stroke-dasharray: 18 8; }
 
 .seal { animation: stamp 300ms ease-out; }
 .seal circle { fill: var(--side); stroke: var(--side); stroke-width: 6; stroke-dasharray: 0 7.07; stroke-linecap: round; }

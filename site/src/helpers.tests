@@ -34,6 +34,11 @@ pub fn swap_to(tab: BrowserTab, board: Str) {
   wait(2s)
 }
 
+pub fn turn_to_chapter(tab: BrowserTab, number: Int) {
+  tab.click(css("[role=tab]:nth-child({number})"))
+  wait(3s)
+}
+
 // Each of these plays a whole game on the cards, against the consul.
 
 // The consul takes the hotel, the garden and then the navy.

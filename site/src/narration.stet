@@ -6,7 +6,7 @@ import ./interpreter { Aside }
 import ./playback
 import ./story { Chapter }
 
-pub view Narration(chapter: Chapter) {
+pub view Narration(chapter: Chapter, on.go_over) {
   <div class="narration" aria-live="polite">
     <h2>{chapter.title}</h2>
     <Aside words={chapter.text} cue={playback.position}/>
@@ -21,6 +21,9 @@ pub view Narration(chapter: Chapter) {
         <Icon name={icons.play}/>"Play"
       }
     </button>
+    if playback.is_at_end {
+      <button on.click={on.go_over()}>"Go over the game"</button>
+    }
     <button class="ghost" on.click={playback.close()}>"Back to the table"</button>
   </div>
 }

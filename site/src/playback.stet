@@ -7,12 +7,15 @@ pub var chapters: List<Chapter> = []
 pub var position = 0
 pub var is_playing = false
 
+// Until the story has shown the grid, the rest of the page keeps it secret.
+pub var has_shown_grid = false
+
 pub live chapter: Chapter? = @chapters.get(@position)
 pub live is_at_end = @position == @chapters.size - 1
 
 pub fn start(summit: Summit) {
   @chapters = story.tell(summit)
-  @position = 0
+  show(0)
   @is_playing = true
 }
 
@@ -23,15 +26,20 @@ pub fn close() {
 
 // Someone who chooses a chapter gets to stay on it.
 pub fn turn_to(chosen: Int) {
-  @position = chosen
+  show(chosen)
   pause()
 }
 
 pub fn pause() { @is_playing = false }
 
 pub fn play_or_pause() {
-  if @is_at_end { @position = 0 }
+  if @is_at_end { show(0) }
   @is_playing = not @is_playing
+}
+
+fn show(chosen: Int) {
+  @position = chosen
+  if @chapters[chosen].form == :grid { @has_shown_grid = true }
 }
 
 task advance {
@@ -39,7 +47,7 @@ task advance {
 
   while not @is_at_end {
     await sleep(@chapters[@position].reading_time())
-    @position += 1
+    show(@position + 1)
   }
 
   @is_playing = false

@@ -3,7 +3,7 @@ import test_tabs { BrowserTab, css, wait }
 import ./blend { Blend }
 import ./deal { Deal }
 import ./geometry { svg_path }
-import ./helpers { headline, lose, open_summit, play_card, win }
+import ./helpers { headline, lose, open_summit, play_card, turn_to_chapter, win }
 import ./poses
 
 with test_tabs
@@ -14,11 +14,6 @@ fn watch_a_loss() -> BrowserTab {
   lose(tab)
   tab.click("Reveal what happened")
   tab
-}
-
-fn turn_to_chapter(tab: BrowserTab, number: Int) {
-  tab.click(css("[role=tab]:nth-child({number})"))
-  wait(3s)
 }
 
 test "the story is only offered once the game is over" {

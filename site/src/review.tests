@@ -1,6 +1,8 @@
 import test_tabs { BrowserTab, css, wait }
 
-import ./helpers { go_over_a_loss, headline, lose, open_summit, play_card, swap_to }
+import ./helpers {
+  go_over_a_loss, headline, lose, open_summit, play_card, swap_to, turn_to_chapter,
+}
 
 with test_tabs
 
@@ -92,4 +94,72 @@ test "a new summit ends the debrief, on the board that it was showing" {
   tab.click("New summit")
   tab.click("Begin")
   expect headline(tab) == "Your move." and tab.count(css(".road-piece.open")) == 9
+}
+
+test "the reveal's last chapter offers the debrief, which then has the grid" {
+  tab = go_over_a_loss()
+  tab.click("Back to the table")
+  tab.click("Reveal what happened")
+  expect not tab.is_visible("Go over the game")
+  wait(50s)
+  tab.click("Go over the game")
+  expect headline(tab) == "Move 3, by you" and verdict(tab).starts_with("You took the railway,")
+  expect tab.texts(css("[role=tab]")) == ["Complaints", "Compliments", "Grid"]
+  expect tab.texts(css(".tile:has(.mark) .typed")) == ["parrot", "hotel"]
+  expect tab.texts(css(".tile[data-taker=blue]:has(.taking) .typed")) == ["railway"]
+  expect tab.texts(css(".tile.wanted .typed")) == ["garden", "speech", "weather"]
+  expect tab.count(css(".strike, .faded")) == 0
+
+  tab.press_in("Grid", "left")
+  wait(2s)
+  expect tab.count(css(".road-piece.wanted")) == 3
+  swap_to(tab, "Grid")
+  expect tab.count(css(".tile.wanted")) == 3 and headline(tab) == "Move 3, by you"
+
+  tab.click("Back to the table")
+  wait(2s)
+  expect headline(tab) == "The Consul won!" and tab.count(css(".card-piece")) == 9
+  expect tab.texts(css("[role=tab]")) == ["Complaints", "Compliments"]
+}
+
+test "a reveal that's left before it comes to the grid keeps the secret" {
+  (chapter, is_by_itself) = each((3, false), (4, false), (5, false), (3, true), (4, true))
+  tab = go_over_a_loss()
+  tab.click("Back to the table")
+  tab.click("Reveal what happened")
+  if not is_by_itself { turn_to_chapter(tab, chapter) }
+  while tab.attribute(css("[role=tab]:nth-child({chapter})"), "aria-selected") != "true" {
+    wait(1s)
+  }
+
+  tab.click("Back to the table")
+  tab.click("Go over the game")
+  wait(3s)
+  expect tab.is_visible("Grid") == (chapter > 3) and tab.count(css(".card-piece")) == 9
+}
+
+// Takes the first free card until the game is over, and opens the debrief.
+fn go_over_any_game(tab: BrowserTab) {
+  while not tab.is_visible("Go over the game") {
+    play_card(tab, tab.texts(css(".open .subject"))[0])
+  }
+
+  tab.click("Go over the game")
+}
+
+test "the grid stays known in a new summit, until the page is reloaded" {
+  tab = go_over_a_loss()
+  tab.click("Back to the table")
+  tab.click("Reveal what happened")
+  turn_to_chapter(tab, 5)
+  tab.click("Go over the game")
+  tab.click("New summit")
+  tab.click("Begin")
+  expect tab.count(css(".card-piece.open")) == 9 and not tab.is_visible("Grid")
+  go_over_any_game(tab)
+  expect tab.is_visible("Grid")
+
+  tab.reload()
+  go_over_any_game(tab)
+  expect not tab.is_visible("Grid")
 }

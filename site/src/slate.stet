@@ -22,10 +22,14 @@ view Tile(scene: Scene, square: Square) {
     class.blue={@owner == Side.blue}
     class.red={@owner == Side.red}
     class.faded={scene.is_dim(square)}
-    class.wanted={scene.is_lit(square) and @owner is none}
+    class.wanted={scene.is_wanted(square)}
+    data-taker={scene.taker(square)?.name}
     transform="translate({tile(square).svg()})"
   >
     <rect x={tile_size / -2.0} y={tile_size / -2.0} width={tile_size} height={tile_size} rx="6"/>
+    if scene.taker(square) is not none {
+      <path class="taking" d="M -84 -84 H 84 V 84 H -84 Z"/>
+    }
     // Each tile draws its own stretch of a lit line, so that its lettering can go on top.
     for line in scene.lit.filter(it => lines[it].has(square)) {
       <path class="strike" d={svg_path([stride(line) * -0.51, stride(line) * 0.51])}/>

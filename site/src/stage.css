@@ -12,6 +12,7 @@
 .stage :global([aria-disabled="true"]) { opacity: 1; cursor: default; transition: opacity 500ms; }
 .stage :global(.open) { cursor: pointer; }
 .stage :global(g.dim[class]) { opacity: 0.3; }
+.stage :global(.taking) { fill: none; stroke: var(--taker); stroke-width: 9; stroke-dasharray: 18 8; }
 
 .ribbons { fill: none; stroke-linejoin: round; }
 .hem { stroke: var(--curb); }
