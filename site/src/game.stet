@@ -95,3 +95,19 @@ pub fn Game.position_after(self, move_count: Int) -> Position {
   for i, square in @moves[..move_count] { position = position.after(@mover(i), square) }
   position
 }
+
+// Takes back this move and all the later ones.
+pub fn Game.take_back(edit self, move: Int) {
+  require 0 <= move < @moves.size
+  claim @opener == old @opener and @moves == (old @moves)[..move]
+  claim @position == (old self).position_after(move) and not @is_over()
+
+  @position = @position_after(move)
+  @moves.truncate(move)
+}
+
+// A game has no memory of how it got here, beyond its moves.
+pub proof fn the_moves_make_the_game(one: Game, another: Game) {
+  require one.opener == another.opener and one.moves == another.moves
+  claim identical(one, another)
+}

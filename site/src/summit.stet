@@ -32,6 +32,14 @@ pub type Summit {
   claim if @opponent == :computer(:ambassador) {
     not @game.position.has_won(:blue) and is_red_safe(@game)
   }
+  // Nor did it at any move that could be taken back.
+  claim if @opponent == :computer(:ambassador) { was_red_safe(@game) }
+
+spec fn was_red_safe(game: Game) -> Bool {
+  every move in 0..game.moves.size {
+    if game.mover(move) == :blue { not has_sure_win(game.position_after(move), :blue) }
+  }
+}
 
 spec fn is_red_safe(game: Game) -> Bool {
   if game.position.has_won(:red) { return true }
@@ -92,6 +100,49 @@ pub fn Summit.let_rival_move(edit self) {
   square =
     rival.choose(rank, @game.position, :red, luck(@deal.number, @game.moves.size)) else return
   _ = @play(square, @showing.other())
+}
+
+pub fn Summit.was_made_by_a_person(self, move: Int) -> Bool {
+  claim result
+    == (0 <= move < @game.moves.size
+      and not (@opponent is :computer(_) and @game.mover(move) == :red))
+
+  0 <= move < @game.moves.size and (@opponent == :friend or @game.mover(move) == :blue)
+}
+
+// Takes back a person's move and all the later ones, and seats them at the board that they had.
+pub fn Summit.take_back(edit self, move: Int) {
+  require @was_made_by_a_person(move)
+  claim identical(@deal, old @deal) and @opponent == old @opponent
+  claim @game.opener == old @game.opener and @game.moves == (old @game.moves)[..move]
+  claim @made_on == (old @made_on)[..move] and @showing == (old @made_on)[move]
+
+  // The person is never left with nothing to do, or playing for the other side.
+  claim not @game.is_over() and not @awaits_rival() and @game.turn() == (old @game).mover(move)
+
+  @showing = @made_on[move]
+  @game.take_back(move)
+  @made_on.truncate(move)
+}
+
+// However the summit went on, taking a move back gives just the summit that it was made in. So the
+// same moves get the same replies.
+pub proof fn trying_again_leaves_no_trace(before: Summit, later: Summit, move: Int) {
+  require later.was_made_by_a_person(move) and identical(later.deal, before.deal)
+  require later.opponent == before.opponent and later.game.opener == before.game.opener
+  require later.game.moves[..move] == before.game.moves
+  require later.made_on[..move] == before.made_on and later.made_on[move] == before.showing
+  claim identical(taken_back(later, move), before)
+
+  game.the_moves_make_the_game(taken_back(later, move).game, before.game)
+}
+
+fn taken_back(summit: Summit, move: Int) -> Summit {
+  require summit.was_made_by_a_person(move)
+
+  var earlier = copy summit
+  earlier.take_back(move)
+  earlier
 }
 
 // The square was claimed on that board, and nothing else has changed.

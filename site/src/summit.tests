@@ -110,3 +110,42 @@ test "the rank that was invited is the one that plays, to the end of every game"
 fn could_choose(rank: Rank, position: Position, square: Square) -> Bool {
   squares.any(luck => rival.choose(rank, position, :red, luck) == square)
 }
+
+test "only a person's move can be taken back" {
+  var summit = Summit(Deal(7), :computer(:consul), :red, :cards)
+  summit.let_rival_move()
+  expect summit.pick(summit.game.position.free_squares()[0])
+  summit.let_rival_move()
+  expect [-1, 0, 1, 2, 3].filter(move => summit.was_made_by_a_person(move)) == [1]
+}
+
+// Each attempt is a turn for each move, which says whether to swap boards first and which free
+// square a person takes, and then which of the person's moves to take back.
+test "taking a move back gives the summit as it stood, however many attempts there have been" (
+  number: Number,
+  opponent: Opponent,
+  opener: Side,
+  attempts: [([(Bool, Square); 9], Square); 3],
+) {
+  var summit = Summit(Deal(number), opponent, opener, :cards)
+  var stood = List<Summit>()
+  for (turns, regret) in attempts {
+    for (swaps, choice) in turns {
+      if swaps { summit.swap_boards() }
+      if summit.game.is_over() { break }
+
+      free = summit.game.position.free_squares()
+      if summit.awaits_rival() {
+        summit.let_rival_move()
+      } else {
+        stood.push(summit)
+        expect summit.pick(free[choice % free.size])
+      }
+    }
+
+    chosen = regret % stood.size
+    summit.take_back(stood[chosen].game.moves.size)
+    expect summit == stood[chosen]
+    stood.truncate(chosen)
+  }
+}
