@@ -59,10 +59,13 @@ p, h1, h2, h3 { margin: 0; }
 .masthead h1 { font-size: 2.1rem; font-weight: normal; line-height: 1.1; letter-spacing: -0.02em; }
 .masthead em { color: var(--primary-text); }
 .masthead p { margin-top: 0.4rem; color: var(--muted-foreground); font-size: 0.95rem; }
-.masthead .row { justify-content: space-between; margin-top: 0.6rem; }
-.docket { font-family: var(--font-typed); font-size: 0.85rem; text-transform: uppercase; }
+.masthead .row { margin-top: 0.6rem; }
+.masthead button { margin-inline-start: auto; }
+.docket, .attempt { font-family: var(--font-typed); font-size: 0.85rem; text-transform: uppercase; }
+.attempt { color: var(--primary-text); font-weight: bold; }
 
 .briefing { grid-area: briefing; display: grid; gap: 0.7rem; padding-top: 0.9rem; border-top: 3px double var(--rule); }
+.briefing:focus { outline: none; }
 .briefing h2 { font-size: 1.45rem; }
 
 .table { grid-area: table; }

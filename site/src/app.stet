@@ -22,6 +22,12 @@ fn go_over() {
   playback.close()
 }
 
+fn try_again() {
+  debrief = review.current else return
+  session.try_again_from(debrief.move)
+  review.close()
+}
+
 view Page() {
   var is_inviting = false
 
@@ -46,16 +52,18 @@ view Page() {
       <p>"One envoy collects complaints. The other hears only compliments."</p>
       <div class="row">
         <span class="docket">"Summit No. {session.current.deal.number}"</span>
+        if session.attempt > 1 { <span class="attempt">"Attempt {session.attempt}"</span> }
         <button class="small" on.click={@is_inviting = true}>
           <Icon name={icons.handshake}/>"New summit"
         </button>
       </div>
     </header>
-    <section id="briefing" class="briefing">
+    // It takes the focus from a button that goes away, so that Tab carries on to the board.
+    <section id="briefing" class="briefing" tabindex="-1">
       if playback.chapter is some(chapter) {
         <Narration chapter={chapter} on.go_over={go_over()}/>
       } else if review.current is some(debrief) {
-        <Debriefing debrief={debrief}/>
+        <Debriefing debrief={debrief} on.try_again={try_again()}/>
       } else {
         <Status/>
       }

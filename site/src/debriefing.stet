@@ -4,7 +4,7 @@ import ./debrief { Debrief }
 import ./interpreter { Aside }
 import ./review
 
-pub view Debriefing(debrief: Debrief) {
+pub view Debriefing(debrief: Debrief, on.try_again) {
   <div class="debriefing">
     <div class="verdict" aria-live="polite">
       <h2>{commentary.title(debrief)}</h2>
@@ -30,6 +30,9 @@ pub view Debriefing(debrief: Debrief) {
     </div>
   </div>
   <div class="row">
-    <button class="ghost" on.click={review.close()}>"Back to the table"</button>
+    if debrief.summit.was_made_by_a_person(debrief.move) {
+      <button class="primary" on.click={on.try_again()}>"Try again from here"</button>
+    }
+    <button class="ghost end" on.click={review.close()}>"Back to the table"</button>
   </div>
 }

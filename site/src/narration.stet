@@ -21,10 +21,10 @@ pub view Narration(chapter: Chapter, on.go_over) {
         <Icon name={icons.play}/>"Play"
       }
     </button>
+    <button class="ghost" on.click={playback.close()}>"Back to the table"</button>
     if playback.is_at_end {
       <button on.click={on.go_over()}>"Go over the game"</button>
     }
-    <button class="ghost" on.click={playback.close()}>"Back to the table"</button>
   </div>
 }
 

@@ -11,6 +11,9 @@ const hand_over_time = 900ms
 
 pub var current = Summit(Deal(linked_number() else any_number()), :computer(:consul), :blue, :cards)
 
+// It's kept out of the summit, so that the rival can't play any differently for it.
+pub var attempt = 1
+
 fn linked_number() -> Number? { Number.of(try (try router.query("summit")).to_int()) }
 
 fn any_number() -> Number { 1 + Random.below(deal.last_number) }
@@ -25,6 +28,12 @@ pub fn begin(opponent: Opponent, opener: Side) {
   hand_over.stop()
   number = deal.number_after(@current.deal.number, Random.below(deal.last_number - 1))
   @current = Summit(Deal(number), opponent, opener, @current.showing)
+  @attempt = 1
+}
+
+pub fn try_again_from(move: Int) {
+  @current.take_back(move)
+  @attempt += 1
 }
 
 pub fn pick(square: Square) {

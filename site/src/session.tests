@@ -1,6 +1,6 @@
 import test_tabs { BrowserTab, css, wait }
 
-import ./helpers { headline, number_of, open_summit }
+import ./helpers { go_over_a_loss, headline, number_of, open_summit, play_card, play_road, swap_to }
 import ./rival { Rank }
 
 with test_tabs
@@ -120,4 +120,115 @@ test "only a road that can be claimed has a verge to click" {
   expect tab.count(css(".verge")) == 8
   tab.press_in(road(4), "enter")
   expect tab.count(css(".road-piece")) == 9 and tab.count(css(".verge")) == 0
+}
+
+fn attempt_label(tab: BrowserTab) -> Text { tab.texts(css(".attempt")).join("") }
+
+fn retry_move(tab: BrowserTab, number: Int) {
+  tab.press_in("Move {number}", "enter")
+  tab.click("Try again from here")
+  wait(2s)
+}
+
+test "a lost game can be won at the second attempt, and lost in the same way at the third" {
+  tab = go_over_a_loss()
+  first_minutes = tab.texts(css(".minutes li p"))
+  expect attempt_label(tab) == ""
+  tab.click("Try again from here")
+  expect headline(tab) == "Your move." and attempt_label(tab) == "Attempt 2"
+  expect tab.count(css(".card-piece.open")) == 7 and tab.count(css(".wanted, [data-taker]")) == 0
+  expect tab.texts(css(".minutes li p")) == first_minutes[8..]
+
+  for subject in ["speech", "garden", "railway"] { play_card(tab, subject) }
+  expect headline(tab) == "You won!"
+  expect tab.texts(css(".red .subject")).sorted() == ["hotel is", "navy is", "weather is"]
+  tab.click("Reveal what happened")
+  expect headline(tab) == "Back to move 6" and attempt_label(tab) == "Attempt 2"
+  tab.click("Back to the table")
+  tab.click("Go over the game")
+  expect headline(tab) == "Move 2, by the Consul" and not tab.is_visible("Try again from here")
+
+  retry_move(tab, 3)
+  play_card(tab, "railway")
+  expect attempt_label(tab) == "Attempt 3" and tab.texts(css(".minutes li p")) == first_minutes[4..]
+
+  tab.click("New summit")
+  tab.click("Begin")
+  expect attempt_label(tab) == ""
+}
+
+test "a move is tried again on the board that it was made on, and the minutes stay as they were" {
+  tab = open_summit()
+  tab.set_frame_rate(5)
+  play_card(tab, "parrot")
+  swap_to(tab, "Compliments")
+  play_road(tab, "Marvel Mile")
+  swap_to(tab, "Complaints")
+  play_card(tab, "coffee")
+  tab.click("Go over the game")
+  retry_move(tab, 3)
+  expect tab.count(css(".road-piece.open")) == 7
+  expect tab.texts(css(".minutes li p")) == [
+    "Consul said How fragrant and timeless is Palace Parade!",
+    "You heard Your hotel is smelly and ancient.",
+    "You said Your parrot is lumpy, damp and late.",
+    "Consul heard How shapely, dewy and unhurried is Phoenix Road!",
+  ]
+}
+
+test "a game can be tried again and played on by keyboard alone" {
+  tab = go_over_a_loss()
+  tab.press("tab")
+  expect tab.is_focused("Try again from here")
+  tab.press("enter")
+  tab.press("tab")
+  expect tab.is_focused("Complaints") and tab.count(css(".card-piece[tabindex='0']")) == 7
+}
+
+test "a reload starts the same boards afresh against the consul, as a first attempt" {
+  tab = open_with_a_friend()
+  number = number_of(tab)
+  play_in_turn(tab, [0, 3, 1, 4, 2])
+  tab.click("Go over the game")
+  retry_move(tab, 2)
+  expect attempt_label(tab) == "Attempt 2"
+  tab.reload()
+  expect number_of(tab) == number and attempt_label(tab) == ""
+  claim_piece(tab, card(tab, 4))
+  expect tab.texts(css(".minutes small"))[..3] == ["Consul said", "You heard", "You said"]
+}
+
+// Blue opens on the cards, and red has the map.
+fn play_in_turn(tab: BrowserTab, moves: [Square]) {
+  tab.set_frame_rate(5)
+  for move, square in moves {
+    claim_piece(tab, if move % 2 == 0 { card(tab, square) } else { road(square) })
+  }
+}
+
+test "either friend can try any move again, and the screen goes on turning" {
+  tab = open_with_a_friend()
+  play_in_turn(tab, [4, 0, 2, 6, 3, 5, 1, 7, 8])
+  tab.click("Go over the game")
+  expect tab.has_text(css(".bubble"), "Both envoys were flawless.")
+  expect tab.count(css(".minutes .badge")) == 0
+  for number in 1..=9 {
+    expect headline(tab).starts_with("Move {number},") and tab.is_visible("Try again from here")
+    tab.click("Next")
+  }
+
+  retry_move(tab, 4)
+  expect headline(tab) == "Red's move." and tab.count(css(".road-piece.open")) == 6
+  claim_piece(tab, road(6))
+  expect headline(tab) == "Blue's move." and tab.count(css(".card-piece.open")) == 5
+}
+
+test "whichever friend opens gets the board that's showing" {
+  tab = open_summit()
+  swap_to(tab, "Compliments")
+  tab.click("New summit")
+  tab.click("A friend")
+  tab.click(each("You", "Your rival"))
+  tab.click("Begin")
+  expect tab.count(css(".road-piece.open")) == 9
 }
