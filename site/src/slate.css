@@ -7,7 +7,6 @@ text { text-anchor: middle; }
 .tile { --face: var(--side, var(--paper)); fill: var(--on-side, var(--ink)); }
 .tile.faded { --face: color-mix(in srgb, var(--side, var(--paper)) 65%, #262b36); }
 .tile rect { fill: var(--face); }
-.tile text { stroke: var(--face); stroke-width: 9; stroke-linejoin: round; paint-order: stroke; }
 .wanted rect { stroke: var(--gold); stroke-width: 12; paint-order: stroke; }
 .mark { fill: none; stroke: #fff; stroke-width: 13; stroke-linecap: round; }
 .faded .mark { opacity: 0.7; }

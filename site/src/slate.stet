@@ -30,15 +30,15 @@ view Tile(scene: Scene, square: Square) {
     if scene.taker(square) is not none {
       <path class="taking" d="M -84 -84 H 84 V 84 H -84 Z"/>
     }
-    // Each tile draws its own stretch of a lit line, so that its lettering can go on top.
-    for line in scene.lit.filter(it => lines[it].has(square)) {
-      <path class="strike" d={svg_path([stride(line) * -0.51, stride(line) * 0.51])}/>
-    }
     <text class="typed" y="-60">{@subject.name}</text>
     <text class="flattering" y="72">{@subject.road_name}</text>
     if @owner == Side.blue { <circle class="mark" r="36" role="img" aria-label="nought"/> }
     if @owner == Side.red {
       <path class="mark" d="M -33 -33 L 33 33 M 33 -33 L -33 33" role="img" aria-label="cross"/>
+    }
+    // These go on top, since a cross would hide most of a diagonal's.
+    for line in scene.lit.filter(it => lines[it].has(square)) {
+      <path class="strike" d={svg_path(strike(line))}/>
     }
   </g>
 }
@@ -54,6 +54,13 @@ view LineNames(scene: Scene, line: Line) {
 
 // The step from one square of a line to the next.
 fn stride(line: Line) -> Point { tile(lines[line][1]) - tile(lines[line][0]) }
+
+// A tile's own stretch of a lit line. A row's runs between the tile's names, and any other stops
+// short of them.
+fn strike(line: Line) -> List<Point> {
+  reach = if stride(line).y == 0.0 { 0.51 } else { 0.24 }
+  [stride(line) * -reach, stride(line) * reach]
+}
 
 // A point that's `margin` outside the grid. `end` is -1 for the line's start, and 1 for its finish.
 fn past_end(line: Line, end: F64, margin: F64) -> Point {

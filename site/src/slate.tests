@@ -1,6 +1,6 @@
-import test_tabs { BrowserTab, css, wait }
+import test_tabs { BoundingBox, BrowserTab, css, wait }
 
-import ./helpers { lose, open_summit }
+import ./helpers { lose, open_summit, turn_to_chapter, win }
 
 with test_tabs
 
@@ -49,6 +49,35 @@ test "every line has its grievance at one end, and its town at the other" {
     // The grid's edge is half a tile past each end, and the words are just outside that.
     for (word, edge) in [(grievance, start.toward(end, -0.25)), (town, start.toward(end, 1.25))] {
       expect (try place_of(tab, css(".line text", text: word))).distance_to(edge) < 25.0
+    }
+  }
+}
+
+test "the gold line is clear of the pieces' names, in a row, a column or a diagonal" {
+  set_time_limit(120s)
+
+  tab = open_summit()
+  tab.set_frame_rate(5)
+
+  // The loss lights a column, and the win's double threat lights a row and a diagonal.
+  is_lost = each(true, false)
+  if is_lost { lose(tab) } else { win(tab) }
+  tab.click("Reveal what happened")
+  turn_to_chapter(tab, 4)
+
+  strikes = tab.bounding_boxes(css(".strike"))
+  expect strikes.size == if is_lost { 3 } else { 6 }
+  for name in tab.bounding_boxes(css(".tile text")) {
+    for box in strikes {
+      // A box leaves out the width of the stroke.
+      inked = BoundingBox {
+        x: box.x - 4.0,
+        y: box.y - 4.0,
+        width: box.width + 8.0,
+        height: box.height + 8.0,
+      }
+
+      expect not inked.overlaps(name)
     }
   }
 }
