@@ -24,7 +24,7 @@
 
 html, body { background: light-dark(#f6efdf, #1b1915); }
 p, h1, h2, h3 { margin: 0; }
-.summit button:not(.primary, .ghost, [role="tab"]) { border: 1px solid var(--rule); }
+.summit button:not(.primary, .ghost, .link, [role="tab"]) { border: 1px solid var(--rule); }
 
 .blue { --side: var(--blue); --side-tint: #dbe7f8; --on-side: #fff; }
 .red { --side: var(--red); --side-tint: #f9ddd6; --on-side: #fff; }

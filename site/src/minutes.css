@@ -19,4 +19,5 @@ small { color: var(--muted-foreground); font-size: 0.78rem; }
 
 li:has(button) { padding-block: 0.15rem 0.3rem; cursor: pointer; }
 li:has([aria-current="step"]) { background: color-mix(in srgb, var(--gold) 20%, transparent); }
+li .row { margin-bottom: 0.15rem; font-size: 0.95rem; }
 li button { font-weight: bold; }

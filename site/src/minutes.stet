@@ -32,7 +32,7 @@ view Entry(summit: Summit, move: Int, debrief: Debrief?, on.choose) {
           <button class="link" aria-current={if debrief?.move == move { "step" } else { "false" }}>
             "Move {move + 1}"
           </button>
-          if verdict.is_gaffe() { <span class="badge warning">"Gaffe"</span> }
+          if verdict.is_gaffe() { <span class="badge danger">"Gaffe"</span> }
         </div>
       }
       <Utterance
