@@ -69,8 +69,8 @@ p, h1, h2, h3 { margin: 0; }
 .briefing h2 { font-size: 1.45rem; }
 
 .table { grid-area: table; }
-.table [role="tablist"] { margin-bottom: 0.6rem; }
-.table [role="tab"] { position: relative; flex: 1; justify-content: center; font-size: 1.05rem; }
+.table [role="tablist"] { container: tabs / inline-size; gap: 0; margin-bottom: 0.6rem; }
+.table [role="tab"] { position: relative; flex: 1; justify-content: center; gap: 0.3em; padding-inline: 0; font-size: 1.05rem; }
 .table [role="tabpanel"] { margin: 0; padding: 0; }
 
 /* Beside the board, the notes scroll rather than make the page any taller. */

@@ -1,6 +1,12 @@
 /* There's room for the longest chapter, so that the buttons and the board stay where they are. */
 .narration { display: grid; align-content: start; gap: 0.6rem; min-height: 10.5rem; }
 
+.short-title { display: none; }
+
+@container tabs (min-width: 26rem) {
+  .short-title { display: inline; font-size: clamp(0.8rem, 2.6cqi, 1.05rem); white-space: nowrap; }
+}
+
 .countdown {
   position: absolute;
   inset: 0;

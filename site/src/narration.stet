@@ -41,6 +41,7 @@ pub view ChapterTabs() {
     view label(i) {
       chapter = playback.chapters.get(i) else return
       <span>{i + 1}</span>
+      <span class="short-title" aria-hidden="true">{chapter.short_title}</span>
       <span class="sr-only">". {chapter.title}"</span>
       if i == playback.position and playback.is_playing {
         <span class="countdown" style.animation-duration="{chapter.reading_time().ms()}ms"></span>

@@ -5,7 +5,8 @@ import ./summit { Board, Summit }
 import ./turning_point { Threat, TurningPoint }
 import ./wording { listed, piece_name, sentence, called }
 
-pub data Chapter { title: Text, text: Text, form: Form, scene: Scene }
+// The short titles all show from the start, so they mustn't give the grid away.
+pub data Chapter { title: Text, short_title: Text, text: Text, form: Form, scene: Scene }
 
 pub fn Chapter.reading_time(self) -> Duration { 3500ms + 40ms * @text.size }
 
@@ -32,24 +33,28 @@ pub fn tell(summit: Summit) -> List<Chapter> {
   [
     Chapter {
       title: "Back to move {point.move + 1}",
+      short_title: "Spot it",
       text: sentence("{called(summit, point.maker)} needed just one more") + " Can you spot it?",
       form: form_of(board),
       scene: plain,
     },
     Chapter {
       title: "What {called(summit, facing)} faced",
+      short_title: "The threat",
       text: "{the_threat(summit, point, board)} {the_answer(summit, point, board)}",
       form: form_of(board),
       scene: lit,
     },
     Chapter {
       title: "What {called(summit, point.maker)} saw",
+      short_title: "Other side",
       text: why_it_was_plain(summit, point.threat, board.other()),
       form: form_of(board.other()),
       scene: lit,
     },
     Chapter {
       title: interpreters_title,
+      short_title: "The secret",
       text: "{secret}, and that was two in a row.",
       form: :grid,
       scene: lit,
@@ -130,6 +135,7 @@ fn ending(summit: Summit) -> Chapter {
 
   Chapter {
     title: "How it ended",
+    short_title: "The end",
     text: "{verdict} Each line has its grievance at one end, and my translation at the other.",
     form: :grid,
     scene: scene_of(summit),
@@ -141,17 +147,25 @@ fn quiet_draw(summit: Summit) -> List<Chapter> {
   [
     Chapter {
       title: "Not one threat",
+      short_title: "No threat",
       text: "Nobody ever came within a move of winning. It was a model of diplomacy.",
       form: form_of(summit.showing),
       scene,
     },
     Chapter {
       title: "Across the table",
+      short_title: "Other side",
       text: "It looked just as peaceful from the other side.",
       form: form_of(summit.showing.other()),
       scene,
     },
-    Chapter { title: interpreters_title, text: "{secret}.", form: :grid, scene },
+    Chapter {
+      title: interpreters_title,
+      short_title: "The secret",
+      text: "{secret}.",
+      form: :grid,
+      scene,
+    },
     ending(summit),
   ]
 }
