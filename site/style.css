@@ -45,6 +45,13 @@ p, h1, h2, h3 { margin: 0; }
 .summit {
   --board-size: clamp(24rem, min(100dvh - 6.5rem, 58vw), 56rem);
 
+  /* There's room for the most that the interpreter says, so that the buttons and the board stay put. */
+  --words-height: 10.5rem;
+  --words-gap: 0.6rem;
+  --words-size: 1rem;
+  --words-padding: 0.6rem 0.85rem;
+  --portrait-size: 4.5rem;
+
   display: grid;
   grid-template:
     "table masthead" auto
@@ -88,8 +95,63 @@ p, h1, h2, h3 { margin: 0; }
   .masthead h1 { font-size: 1.7rem; }
   .notes { contain: none; }
 
-  /* The story's words and its picture have to fit on the screen together. */
-  .summit:has(.narration) .masthead p { display: none; }
+  /* The interpreter's words and her picture have to fit on the screen together. */
+  .summit:has(.narration, .debriefing) .masthead p { display: none; }
+}
+
+/* On a phone, held either way, all but the minutes has to fit on the screen. */
+@media (max-width: 500px), (max-height: 500px) {
+  .summit {
+    --words-height: 7.5rem;
+    --words-gap: 0.25rem;
+    --words-size: 0.875rem;
+    --words-padding: 0.25rem 0.5rem;
+    --portrait-size: 2.25rem;
+
+    gap: 0.25rem 0.9rem;
+    padding: 0.4rem 0.5rem;
+  }
+
+  .masthead button, .briefing button { min-height: 2rem; padding: 0 0.5rem; font-size: 0.875rem; }
+
+  .masthead { display: grid; grid-template-columns: auto 1fr auto; column-gap: 0.5rem; align-items: center; }
+  .masthead h1 { grid-column: 1 / 3; font-size: 1.15rem; }
+  .masthead p { grid-area: 3 / 1 / auto / -1; margin: 0; font-size: 0.8rem; }
+  .masthead .row { display: contents; }
+  .masthead button { grid-area: 1 / 3 / 3; }
+  .docket, .attempt { font-size: 0.75rem; }
+
+  .briefing { gap: var(--words-gap); padding-top: 0.3rem; }
+  .briefing h2 { font-size: 1.05rem; }
+  .briefing p { font-size: var(--words-size); line-height: 1.25; }
+  .briefing .row { --gap: 0.3rem; }
+  .briefing button svg { display: none; }
+
+  .table [role="tablist"] { margin-bottom: 0.25rem; }
+  .table [role="tab"] { min-height: 2.25rem; font-size: 0.95rem; }
+  .notes { gap: 0.5rem; min-height: 0; }
+}
+
+@media (max-width: 500px) and (max-height: 700px), (max-height: 500px) {
+  .masthead p { display: none; }
+}
+
+/* Held sideways, the board has the whole height, and its tabs go beside it. */
+@media (max-height: 500px) and (min-width: 600px) {
+  .summit {
+    --board-size: min(100dvh - 0.8rem, 50vw);
+
+    grid-template:
+      "board masthead" auto
+      "board briefing" auto
+      "board tabs" auto
+      "board notes" minmax(3.75rem, 1fr) / var(--board-size) minmax(0, 27rem);
+  }
+
+  .table { display: contents; }
+  .table [role="tablist"] { grid-area: tabs; }
+  .table [role="tabpanel"] { grid-area: board; }
+  .notes { contain: size; }
 }
 
 @media (prefers-reduced-motion: reduce) {

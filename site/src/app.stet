@@ -43,7 +43,7 @@ view Page() {
   fn go_to_move(move: Int) {
     if review.current is none { return }
     review.turn_to(move)
-    Window.scroll_into_view("briefing")
+    Window.scroll("html", 0, 0)
   }
 
   <main class="summit">
@@ -59,7 +59,7 @@ view Page() {
       </div>
     </header>
     // It takes the focus from a button that goes away, so that Tab carries on to the board.
-    <section id="briefing" class="briefing" tabindex="-1">
+    <section class="briefing" tabindex="-1">
       if playback.chapter is some(chapter) {
         <Narration chapter={chapter} on.go_over={go_over()}/>
       } else if review.current is some(debrief) {

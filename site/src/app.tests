@@ -1,6 +1,7 @@
-import test_tabs { css, open_tab, wait }
+import test_tabs { BrowserTab, css, open_blank_tab, open_tab, wait }
 
-import ./helpers { draw, headline, lose, open_summit, play_card, swap_to, win }
+import ./deal { Deal }
+import ./helpers { draw, headline, lose, open_summit, play_card, swap_to, turn_to_chapter, win }
 
 with test_tabs
 
@@ -100,16 +101,73 @@ test "the page fits a phone, with the story's words and picture both in view" {
   expect not tab.overflows_horizontally(css("html"))
 }
 
+// All but the minutes is on the screen, nothing covers the board, and it's big enough to read.
+fn expect_to_fit(tab: BrowserTab, width: Int, height: Int) {
+  board = tab.bounding_box(css(".stage"))
+  expect board.width >= 340.0 and board.height >= 340.0
+
+  parts = tab.bounding_boxes(
+    css(
+      "h1, .docket, .attempt, .masthead button, .briefing :is(h2, p, button), .bubble, [role=tab]"
+    )
+  )
+  expect parts.size >= 7 and not parts.any(part => part.overlaps(board))
+  for box in parts + [board] {
+    expect box.x >= 0.0 and box.x + box.width <= F64(width)
+    expect box.y >= 0.0 and box.y + box.height <= F64(height)
+  }
+}
+
+test "on a phone, held either way, the board and its words and controls are all in view" {
+  set_time_limit(120s)
+
+  (width, height) = each((360, 640), (844, 390))
+
+  // The first is the usual loss. The others have a long chapter, and a verdict that offers six
+  // roads.
+  (number, picks) = each((7, [0, 1, 7]), (2, [1, 2, 3]), (2, [1, 7, 2]))
+  tab = open_blank_tab()
+  tab.add_touch_screen()
+  tab.resize(width, height)
+  tab.set_reduced_motion(true)
+  tab.visit("/?summit={number}")
+  for square in picks {
+    expect_to_fit(tab, width, height)
+    play_card(tab, Deal(number).boards.cards[square].subject.name)
+  }
+
+  expect_to_fit(tab, width, height)
+  tab.click("Reveal what happened")
+  for chapter in 1..=5 {
+    turn_to_chapter(tab, chapter)
+    expect_to_fit(tab, width, height)
+  }
+
+  tab.click("Go over the game")
+  tab.click("Compliments")
+  for move in 1..=6 {
+    // This scrolls down to the minutes, so the page has to bring the verdict back.
+    tab.click("Move {move}")
+    expect_to_fit(tab, width, height)
+  }
+
+  tab.click("Back")
+  tab.click("Try again from here")
+  expect_to_fit(tab, width, height)
+  expect not tab.overflows_horizontally(css("html"))
+}
+
 test "nothing that's clicked or pressed at random breaks the page" {
   set_time_limit(120s)
 
   // The random steps are the same on every run, so each of these starts them somewhere else.
   tab = open_summit()
   tab.set_frame_rate(5)
-  start = each("cards", "map", "ending", "story")
+  start = each("cards", "map", "ending", "story", "debrief")
   if start == "map" { swap_to(tab, "Compliments") }
-  if start == "ending" or start == "story" { lose(tab) }
+  if start != "cards" and start != "map" { lose(tab) }
   if start == "story" { tab.click("Reveal what happened") }
+  if start == "debrief" { tab.click("Go over the game") }
   tab.run_random_steps(30)
 }
 

@@ -1,15 +1,15 @@
-.aside { display: flex; align-items: center; gap: 0.8rem; }
+.aside { display: flex; align-items: center; gap: calc(var(--words-gap) + 0.2rem); }
 
 .bubble {
   flex: 1;
-  padding: 0.6rem 0.85rem;
+  padding: var(--words-padding);
   border-radius: 14px 14px 14px 3px;
   background: var(--note);
-  font-size: 1rem;
+  font-size: var(--words-size);
   line-height: 1.35;
 }
 
-.interpreter { flex: none; width: 4.5rem; height: 4.5rem; stroke-linecap: round; stroke-linejoin: round; }
+.interpreter { flex: none; width: var(--portrait-size); height: var(--portrait-size); stroke-linecap: round; stroke-linejoin: round; }
 .backdrop { fill: #e6cf94; }
 .jacket { fill: #2c5a49; }
 .collar { fill: var(--paper); }

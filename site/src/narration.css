@@ -1,5 +1,4 @@
-/* There's room for the longest chapter, so that the buttons and the board stay where they are. */
-.narration { display: grid; align-content: start; gap: 0.6rem; min-height: 10.5rem; }
+.narration { display: grid; align-content: start; gap: var(--words-gap); min-height: var(--words-height); }
 
 .short-title { display: none; }
 
