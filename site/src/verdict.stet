@@ -82,16 +82,35 @@ fn best_prospect(position: Position, side: Side) -> Prospect {
   claim result == prospect(position, side)
 
   // It's the best that any move can do.
-  claim any square: Square {
-    position.is_free(square) and prospect_after(position, side, square) == result
-  }
-
+  claim can_give(position, side, result)
   claim every square: Square {
     if position.is_free(square) { prospect_after(position, side, square).worth <= result.worth }
   }
 
+  proof a_prospect_is_that_of_the_best_move(position, side)
   if not squares_giving(position, side, :win).is_empty() { return :win }
   if squares_giving(position, side, :draw).is_empty() { :loss } else { :draw }
+}
+
+spec fn can_give(position: Position, side: Side, wanted: Prospect) -> Bool {
+  any square: Square {
+    position.is_free(square) and prospect_after(position, side, square) == wanted
+  }
+}
+
+proof fn a_prospect_is_that_of_the_best_move(position: Position, side: Side) {
+  require any square: Square { position.is_free(square) }
+  claim has_sure_win(position, side) == can_give(position, side, :win)
+  claim is_doomed(position, side)
+    == not (can_give(position, side, :win) or can_give(position, side, :draw))
+
+  prove foresight.free_count(position) > 0
+  prove every square: Square {
+    not (is_doomed(position.after(side, square), side.other())
+      and has_sure_win(position.after(side, square), side.other()))
+  } by {
+    foresight.the_doomed_have_no_sure_win(position.after(side, square), side.other())
+  }
 }
 
 fn squares_giving(position: Position, side: Side, wanted: Prospect) -> List<Square> {
@@ -99,6 +118,8 @@ fn squares_giving(position: Position, side: Side, wanted: Prospect) -> List<Squa
     result.has(square)
       == (position.is_free(square) and prospect_after(position, side, square) == wanted)
   }
+
+  claim result.is_empty() == not can_give(position, side, wanted)
 
   position.free_squares().filter(square => prospect_of_taking(position, side, square) == wanted)
 }
