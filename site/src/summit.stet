@@ -134,6 +134,7 @@ pub proof fn trying_again_leaves_no_trace(before: Summit, later: Summit, move: I
   require later.made_on[..move] == before.made_on and later.made_on[move] == before.showing
   claim identical(taken_back(later, move), before)
 
+  // The position isn't compared above, since the moves settle it.
   game.the_moves_make_the_game(taken_back(later, move).game, before.game)
 }
 

@@ -104,7 +104,6 @@ proof fn a_prospect_is_that_of_the_best_move(position: Position, side: Side) {
   claim is_doomed(position, side)
     == not (can_give(position, side, :win) or can_give(position, side, :draw))
 
-  prove foresight.free_count(position) > 0
   prove every square: Square {
     not (is_doomed(position.after(side, square), side.other())
       and has_sure_win(position.after(side, square), side.other()))
