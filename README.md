@@ -33,7 +33,7 @@ The ticket for the debrief doesn't quite settle these, so each says what the pag
 - The page's address is a link to the boards that are on it. Nothing is saved, so a reload starts
   those boards afresh against the Consul, as a first attempt.
 - On a phone, down to 360 by 640 or 844 by 390, the board, its words and its controls are on the
-  screen together. Only the minutes may need scrolling.
+  screen together. Only the minutes may need scrolling, and choosing a move there scrolls back up.
 
 ### Going over a game
 
@@ -97,6 +97,18 @@ grievance or a town is a line.
   had one. It goes back to that position on the board where the threat had to be answered, and
   lights it there, on the other board and on the grid. Which block a draw is told by, the story of a
   draw without a threat, what the last chapter lights, and the story's sentences are only tested.
+- **The debrief.** Each move's verdict has its maker's true prospect before and after, and is a gaffe
+  just when that got worse. The pieces offered, and those picked out to be lit, are just the ones
+  that would have kept it, in every view. The missed wins are just those that were there. A winning
+  move, or one in a game already lost, is never blamed, and no piece that's offered leads to a
+  forced loss. It opens at the last gaffe, or else at move 1, and goes back to the position just
+  before the move. Putting a verdict into words, and marking the minutes, are only tested.
+- **Going over a game.** Stepping changes only the debrief's move, and swapping only its view. That
+  the page's controls leave the table alone is only tested.
+- **Trying again.** Only a person's move can be taken back. That gives just the summit that they
+  made it in, with the same boards, rival, opener, earlier moves and view, and it's their turn. So
+  the computer replies as it would have, and the Ambassador still never loses. That the page takes
+  back the move that's showing, and counts the attempts, is only tested.
 
 **Checked on every deal.** The first two of those hold because the dealer checks its own boards and
 labels, and would panic rather than use bad ones. The checks are proved, and the dealer isn't.
@@ -107,6 +119,7 @@ labels, and would panic rather than use bad ones. The checks are proved, and the
   20 in the atlas. On all of those, each road runs through its own towns and clear of the others.
 - In all 4,520 positions that it can face, each rank chooses as a plain model does. So the Attaché
   never notices a threat, the Consul lays traps, and both can be beaten.
+- Every move from every position, whoever opened, is also judged as a plain model judges it.
 - Finding the reveal's threat doesn't panic in any of the 510,336 games, and it's checked in each.
 - The page itself, by example games: the dialog, the timers, a friend's turn at the screen, that a
   click claims the piece that it lands on, and all that's drawn. In summit 7, that includes every
@@ -114,6 +127,10 @@ labels, and would panic rather than use bad ones. The checks are proved, and the
 - Where two roads run close, the pointer is on the one that shows. That's tried on the atlas's five
   plans, of which the other 15 are reflections.
 - The story's sentences name the right envoy and pieces, in generated games with swaps at any move.
+  So do the debrief's, in each view.
+- The grid can't be chosen until the reveal has shown it, and its gold line is clear of the names.
+- Play, the reveal and the debrief fit at 360 by 640 and 844 by 390, in three games. That's in the
+  Liberation fonts, and upright there's room for only about two more lines in a wider one.
 
 ## The code
 
@@ -122,13 +139,14 @@ It's all in site/src, with each file's tests and styles beside it.
 | Part | Files |
 |-|-|
 | The rules | grid, game, boards, rival, summit |
-| Perfect play, for the Ambassador's proof | foresight |
+| Perfect play, for the proofs | foresight |
+| The debrief | verdict, debrief, commentary |
 | Making boards | phrasebook, atlas, deal, island |
 | The reveal, and other words | turning_point, story, wording |
 | The animation's arithmetic | geometry, blend, poses, scene |
-| State | session, playback |
+| State | session, playback, review |
 | The picture | stage, piece, card_table, road_map, scenery, slate, threads |
-| The rest of the page | app, interpreter, minutes, narration, invitation |
+| The rest of the page | app, interpreter, minutes, narration, debriefing, invitation |
 
 The page uses Stet's look, icons, tabs and dialog. It leaves out tooltips, since every control has
 its label showing, and shortcuts, since Tab and Enter reach everything.
