@@ -12,12 +12,11 @@ It's written in Stet, whose pages are experimental. This one has only been tried
 
 ## Questions for the owner
 
-The ticket for the debrief doesn't quite settle these, so each says what the page does today.
-
-- **Should the debrief open on the grid when it's opened from the reveal?** It does, since that's the
-  view that was showing. It could open on the table's board instead.
-- **Which board should a new summit have, when it's called from the debrief?** It has the one that
-  the debrief was showing, or the table's if that was the grid. It could always have the table's.
+- **Should the Ambassador take over a game that's already lost?** It doesn't. The ticket offers all
+  three ranks at any of a person's moves, but it doesn't mention the rule that the Ambassador never
+  loses, which the New summit dialog promises. Where the player has a sure win, both can't hold, so
+  the rule was kept. That's move 3 of the ticket's lost game, and the last moves of most wins. If it
+  should play on there, the promise would become "never loses a game that could be saved".
 
 ## Playing
 
@@ -29,11 +28,13 @@ The ticket for the debrief doesn't quite settle these, so each says what the pag
   maker at the board that they had when the threat was to be answered.
 - **New summit** deals new boards. You can play one of three computer rivals, or a friend at the
   same screen, which changes boards after each move. Whichever friend opens gets the board that's
-  showing. During the reveal, that means the one on the table.
+  showing. During the reveal, that means the one on the table. The dialog starts on the rival who's
+  now at the table.
 - The page's address is a link to the boards that are on it. Nothing is saved, so a reload starts
   those boards afresh against the Consul, as a first attempt.
 - On a phone, down to 360 by 640 or 844 by 390, the board, its words and its controls are on the
-  screen together. Only the minutes may need scrolling, and choosing a move there scrolls back up.
+  screen together, and so is the whole New summit dialog. Only the minutes may need scrolling, and
+  choosing a move there scrolls back up.
 
 ### Going over a game
 
@@ -48,19 +49,32 @@ was taken. Back and Next step through the moves, and so does choosing one in the
   immediate win, its verdict names every piece that would have won.
 - It opens at the last gaffe, or else at move 1, where it says that both envoys were flawless. The
   minutes mark the gaffes only while it's open.
-- It opens on the view that was showing. Swapping keeps the move, and the verdict uses that view's
-  names, in alphabetical order.
+- It opens on the view that was showing, which from the reveal's last chapter is the grid. Swapping
+  keeps the move, and the verdict uses that view's names, in alphabetical order.
 - The grid is a third view, with the cards' names, once the reveal has turned to it since the page
   loaded. Until then nothing gives it away, not even the titles on the reveal's tabs.
 - **Back to the table** returns to the finished game and its view, unchanged.
+- A new summit that's called from the debrief has the debrief's board, or the table's if that was
+  the grid.
 
 ### Trying again
 
 At any move that a person made, the debrief offers **Try again from here**. That move and all later
 ones are taken back, and its maker is to play, on the board that they made it on.
 
-- The boards, the rival, the opener and the earlier minutes stay. The computer replies just as it
-  would to the same moves in a first attempt.
+- The boards, the opener and the earlier minutes stay.
+- Against the computer, a choice of its three ranks is beside the button. Friends have no choice.
+  Each debrief opens with the rival who finished the game chosen. Another choice lasts through steps
+  and swaps, and does nothing to the game until the player tries again.
+- The chosen rival plays on, and replies just as that rank would to the same moves on these boards.
+  So a player who leaves the choice alone gets the replies of a first attempt.
+- The Ambassador never loses, so it won't take over where the player's prospect is a win. While it's
+  chosen at such a move, the page says so, and the button is disabled. That goes for an Ambassador
+  who finished the game too, at a move from before it sat down.
+- Earlier moves stay with the rival who was at the table for them, in the minutes and the debrief.
+  The reveal names the rival who made its threat, or who had to answer it. The result, there and on
+  the table, names the rival who finished the game. No move is ever credited to a rival who didn't
+  make it.
 - "Attempt 2", then 3 and so on, shows beside the summit's number, until there's a new summit. The
   reveal and the debrief tell only of the current attempt.
 
