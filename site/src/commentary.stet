@@ -1,7 +1,7 @@
 // What the interpreter says about the move that a debrief is showing.
 import ./debrief { Debrief }
 import ./grid { Square }
-import ./wording { called, listed, piece_name, sentence }
+import ./wording { listed, maker_of, piece_name, sentence }
 
 pub fn title(debrief: Debrief) -> Text { "Move {debrief.move + 1}, by {maker(debrief)}" }
 
@@ -39,9 +39,7 @@ fn advice(debrief: Debrief) -> List<Text> {
   }
 }
 
-fn maker(debrief: Debrief) -> Text {
-  called(debrief.summit, debrief.summit.game.mover(debrief.move))
-}
+fn maker(debrief: Debrief) -> Text { maker_of(debrief.summit, debrief.move) }
 
 // The names are sorted, since the order of the squares would hint at the grid.
 fn any_of(debrief: Debrief, squares: [Square]) -> Text {

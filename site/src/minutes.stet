@@ -21,6 +21,7 @@ pub view Minutes(summit: Summit, debrief: Debrief?, on.choose: Int) {
 
 view Entry(summit: Summit, move: Int, debrief: Debrief?, on.choose) {
   live side = summit.game.mover(move)
+  live opponent = summit.seated[move]
   live board = summit.made_on[move]
   live square = summit.game.moves[move]
 
@@ -36,12 +37,12 @@ view Entry(summit: Summit, move: Int, debrief: Debrief?, on.choose) {
         </div>
       }
       <Utterance
-        who="{wording.name(summit, @side)} said"
+        who="{wording.name(@opponent, @side)} said"
         board={@board}
         words={wording.speech(summit.deal, @square, @board)}
       />
       <Utterance
-        who="{wording.name(summit, @side.other())} heard"
+        who="{wording.name(@opponent, @side.other())} heard"
         board={@board.other()}
         words={wording.speech(summit.deal, @square, @board.other())}
       />

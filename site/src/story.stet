@@ -3,7 +3,7 @@ import ./blend { Form, form_of }
 import ./scene { Scene, scene_of }
 import ./summit { Board, Summit }
 import ./turning_point { Threat, TurningPoint }
-import ./wording { listed, piece_name, sentence, called }
+import ./wording { listed, maker_of, piece_name, sentence, called }
 
 // The short titles all show from the start, so they mustn't give the grid away.
 pub data Chapter { title: Text, short_title: Text, text: Text, form: Form, scene: Scene }
@@ -27,26 +27,28 @@ pub fn tell(summit: Summit) -> List<Chapter> {
 
   point = turning_point.find(summit.game) else return quiet_draw(summit)
   board = summit.made_on[point.move]
-  facing = point.maker.other()
+
+  // The computer never passes up a win, so a threat of its own is always from the move before.
+  maker = maker_of(summit, point.move - 1)
   plain = Scene { ..scene_of(summit), position: summit.game.position_after(point.move), lit: [] }
   lit = Scene { ..plain, lit: point.threats().map(threat => threat.line) }
   [
     Chapter {
       title: "Back to move {point.move + 1}",
       short_title: "Spot it",
-      text: sentence("{called(summit, point.maker)} needed just one more") + " Can you spot it?",
+      text: sentence("{maker} needed just one more") + " Can you spot it?",
       form: form_of(board),
       scene: plain,
     },
     Chapter {
-      title: "What {called(summit, facing)} faced",
+      title: "What {maker_of(summit, point.move)} faced",
       short_title: "The threat",
       text: "{the_threat(summit, point, board)} {the_answer(summit, point, board)}",
       form: form_of(board),
       scene: lit,
     },
     Chapter {
-      title: "What {called(summit, point.maker)} saw",
+      title: "What {maker} saw",
       short_title: "Other side",
       text: why_it_was_plain(summit, point.threat, board.other()),
       form: form_of(board.other()),
@@ -95,7 +97,7 @@ fn the_threat(summit: Summit, point: TurningPoint, board: Board) -> Text {
 }
 
 fn the_answer(summit: Summit, point: TurningPoint, board: Board) -> Text {
-  who = called(summit, point.maker.other())
+  who = maker_of(summit, point.move)
   taken = piece_name(summit.deal, summit.game.moves[point.move], board)
   match point.fate {
     :missed => sentence("{who} took {taken} instead")
@@ -108,7 +110,7 @@ fn the_answer(summit: Summit, point: TurningPoint, board: Board) -> Text {
         + " first, with {piece_name(summit.deal, win, board)}"
     )
     :spared(move, win) => sentence(
-      "{who} took it, but {called(summit, point.maker)} could have won with"
+      "{who} took it, but {maker_of(summit, move)} could have won with"
         + " {piece_name(summit.deal, win, board)} at move {move + 1}"
     )
   }
@@ -129,7 +131,7 @@ fn why_it_was_plain(summit: Summit, threat: Threat, board: Board) -> Text {
 
 fn ending(summit: Summit) -> Chapter {
   verdict = match summit.game.outcome() {
-    some(:won(side)) => sentence("{called(summit, side)} got three in a row")
+    some(:won(side)) => sentence("{called(summit.opponent, side)} got three in a row")
     else => "Every line was blocked, as it tends to be in noughts and crosses."
   }
 

@@ -151,22 +151,23 @@ test "whoever opens and however they swap, the story is about the right board, e
     == [faced.name, faced.name, faced.other().name]
   expect chapters[..3].map(chapter => chapter.title) == [
     "Back to move {point.move + 1}",
-    "What {called(summit, facing)} faced",
-    "What {called(summit, facing.other())} saw",
+    "What {called(opponent, facing)} faced",
+    "What {called(opponent, facing.other())} saw",
   ]
 
   expect chapters[0].text.starts_with(
-    sentence("{called(summit, facing.other())} needed just one more")
+    sentence("{called(opponent, facing.other())} needed just one more")
   )
   answer = match point.fate {
     :missed => "took"
     :doubled(_) => "couldn't take both"
     :beatable(_, _) => "could have won first"
     :blocked => "took it just in time"
-    :spared(_, _) => "took it, but {called(summit, facing.other())} could have won"
+    :spared(_, _) => "took it, but {called(opponent, facing.other())} could have won"
   }
 
-  expect chapters[1].text.lower_ascii().contains("{called(summit, facing)} {answer}".lower_ascii())
+  expect chapters[1].text.lower_ascii()
+    .contains("{called(opponent, facing)} {answer}".lower_ascii())
 
   line = lines[point.threat.line]
   also: List<Square> = match point.fate {
@@ -193,7 +194,7 @@ test "whoever opens and however they swap, the story is about the right board, e
     and chapters[2].text.contains(grievance.town.title)
   if summit.game.outcome() is some(:won(_)) {
     expect chapters[4].text.starts_with(
-      sentence("{called(summit, facing.other())} got three in a row")
+      sentence("{called(opponent, facing.other())} got three in a row")
     )
   }
 }

@@ -21,13 +21,17 @@ pub type Opponent = computer(Rank) | friend
 
 pub type Summit {
   pub readonly deal: Deal,
+  // Whoever is at the table now.
   pub readonly opponent: Opponent,
   pub readonly game: Game,
   pub readonly showing: Board,
   // For each move, the board that its maker was looking at.
   pub readonly made_on: List<Board>,
+  // For each move, the opponent who was at the table, and so made it or heard it.
+  pub readonly seated: List<Opponent>,
 }
   claim @made_on.size == @game.moves.size
+  claim @seated.size == @game.moves.size
   // The ambassador never loses, and never stands where it could be made to.
   claim if @opponent == :computer(:ambassador) {
     not @game.position.has_won(:blue) and is_red_safe(@game)
@@ -54,7 +58,7 @@ pub fn Summit.new(deal: Deal, opponent: Opponent, opener: Side, showing: Board) 
   claim result.game.opener == opener and result.game.moves.is_empty()
 
   proof rival.red_starts_safe()
-  Summit { deal, opponent, game: Game(opener), showing, made_on: [] }
+  Summit { deal, opponent, game: Game(opener), showing, made_on: [], seated: [] }
 }
 
 pub fn Summit.swap_boards(edit self) {
@@ -116,6 +120,7 @@ pub fn Summit.take_back(edit self, move: Int) {
   claim identical(@deal, old @deal) and @opponent == old @opponent
   claim @game.opener == old @game.opener and @game.moves == (old @game.moves)[..move]
   claim @made_on == (old @made_on)[..move] and @showing == (old @made_on)[move]
+  claim @seated == (old @seated)[..move]
 
   // The person is never left with nothing to do, or playing for the other side.
   claim not @game.is_over() and not @awaits_rival() and @game.turn() == (old @game).mover(move)
@@ -123,6 +128,7 @@ pub fn Summit.take_back(edit self, move: Int) {
   @showing = @made_on[move]
   @game.take_back(move)
   @made_on.truncate(move)
+  @seated.truncate(move)
 }
 
 // However the summit went on, taking a move back gives just the summit that it was made in. So the
@@ -132,6 +138,7 @@ pub proof fn trying_again_leaves_no_trace(before: Summit, later: Summit, move: I
   require later.opponent == before.opponent and later.game.opener == before.game.opener
   require later.game.moves[..move] == before.game.moves
   require later.made_on[..move] == before.made_on and later.made_on[move] == before.showing
+  require later.seated[..move] == before.seated
   claim identical(taken_back(later, move), before)
 
   // The position isn't compared above, since the moves settle it.
@@ -150,6 +157,7 @@ fn taken_back(summit: Summit, move: Int) -> Summit {
 spec fn is_one_move_on(after: Summit, before: Summit, square: Square, board: Board) -> Bool {
   after.game.moves == before.game.moves + [square]
     and after.made_on == before.made_on + [board]
+    and after.seated == before.seated + [before.opponent]
     and after.game.opener == before.game.opener
     and after.opponent == before.opponent
     and after.showing == before.showing
@@ -167,6 +175,7 @@ fn Summit.play(edit self, square: Square, board: Board) -> Bool {
 
   if not @game.play(square) { return false }
   @made_on.push(board)
+  @seated.push(@opponent)
   true
 }
 

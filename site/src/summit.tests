@@ -44,6 +44,13 @@ test "the rival always sits at the other board" {
   expect summit.made_on == [:cards, :map, :map, :cards]
 }
 
+test "every move is recorded with the opponent who made it or heard it" (opponent: Opponent) {
+  var summit = Summit(Deal(1), opponent, :blue, :cards)
+  expect summit.pick(0)
+  if opponent == :friend { expect summit.pick(4) } else { summit.let_rival_move() }
+  expect summit.seated == [opponent, opponent]
+}
+
 test "the rival's opening varies from one summit to the next" {
   var openings = Set<Square>()
   for number in 1..=60 {

@@ -61,17 +61,24 @@ pub fn aside(summit: Summit) -> Text {
 }
 
 // What a side is called in the minutes.
-pub fn name(summit: Summit, side: Side) -> Text {
-  match summit.opponent {
+pub fn name(opponent: Opponent, side: Side) -> Text {
+  match opponent {
     :computer(rank) => if side == :blue { "You" } else { rank.title }
     :friend => if side == :blue { "Blue" } else { "Red" }
   }
 }
 
 // What a side is called in the middle of a sentence.
-pub fn called(summit: Summit, side: Side) -> Text {
-  if summit.opponent == :friend { return name(summit, side) }
-  if side == :blue { "you" } else { "the {name(summit, side)}" }
+pub fn called(opponent: Opponent, side: Side) -> Text {
+  if opponent == :friend { return name(opponent, side) }
+  if side == :blue { "you" } else { "the {name(opponent, side)}" }
+}
+
+// What the maker of a move is called, whoever has come to the table since.
+pub fn maker_of(summit: Summit, move: Int) -> Text {
+  require 0 <= move < summit.game.moves.size
+
+  called(summit.seated[move], summit.game.mover(move))
 }
 
 // The word that's stamped on what a side holds.
@@ -80,9 +87,9 @@ pub fn stamp(opponent: Opponent, side: Side) -> Text {
 }
 
 pub fn headline(summit: Summit) -> Text {
-  mover = called(summit, summit.game.turn())
+  mover = called(summit.opponent, summit.game.turn())
   match summit.game.outcome() {
-    some(:won(side)) => "{capitalized(called(summit, side))} won!"
+    some(:won(side)) => "{capitalized(called(summit.opponent, side))} won!"
     some(:drawn) => "A diplomatic draw."
     none if summit.opponent == :friend => "{mover}'s move."
     none if summit.awaits_rival() => "{capitalized(mover)} is thinking…"
