@@ -32,7 +32,7 @@ pub fn begin(opponent: Opponent, opener: Side) {
 }
 
 pub fn try_again_from(move: Int) {
-  @current.take_back(move)
+  @current.take_back(move, @current.opponent)
   @attempt += 1
 }
 

@@ -1,5 +1,6 @@
 import ./deal { Deal, Number }
 import ./grid { Side, Square, lines, squares }
+import ./rival { Rank }
 import ./summit { Opponent }
 
 // Plays summit 7 against the consul. Its grid is drawn in helpers.tests.
@@ -98,6 +99,41 @@ test "after a swap in the middle of the game, the story starts on the board that
   chapters = tell(summit)
   expect chapters.map(chapter => chapter.form) == [:map, :map, :cards, :grid, :grid]
   expect chapters[1].text.ends_with("You took Nectar Street instead.")
+}
+
+// Tries again from the move with this number, against another rank.
+fn retried(first: Summit, number: Int, rank: Rank, picks: [Square]) -> Summit {
+  var summit = first
+  summit.take_back(number - 1, :computer(rank))
+  for square in picks {
+    expect summit.pick(square)
+    summit.let_rival_move()
+  }
+
+  summit
+}
+
+test "a threat stays with the rival who made it, and the win goes to the one who finished" {
+  chapters = tell(retried(played(:cards, [0, 1, 7]), 5, :attache, [7]))
+  expect chapters[0].title == "Back to move 5" and chapters[2].title == "What the Consul saw"
+  expect chapters[0].text == "The Consul needed just one more. Can you spot it?"
+  expect chapters[4].text.starts_with("The Attaché got three in a row.")
+}
+
+test "a rival who takes over is named for a threat of their own" {
+  chapters = tell(retried(played(:cards, [0, 1, 7]), 5, :ambassador, [8, 3]))
+  expect chapters[0].title == "Back to move 7" and chapters[2].title == "What the Ambassador saw"
+  expect chapters[0].text.starts_with("The Ambassador needed just one more.")
+}
+
+test "a threat is answered by the rival who had to answer it, whoever began or finished" {
+  missed = tell(retried(played(:cards, [0, 1, 7]), 3, :attache, [1, 2]))
+  expect missed[1].title == "What the Attaché faced"
+  expect missed[1].text.ends_with("The Attaché took Nectar Street instead.")
+
+  blocked = tell(retried(played(:cards, [4, 8, 6, 3, 1]), 9, :attache, [1]))
+  expect blocked[1].title == "What the Consul faced"
+  expect blocked[1].text.contains("The Consul took it, but you could have won")
 }
 
 // Plays a whole game. A move's turn says whether to swap boards first, and which free square a

@@ -32,18 +32,18 @@ pub type Summit {
 }
   claim @made_on.size == @game.moves.size
   claim @seated.size == @game.moves.size
+  // A friend and the computer never share a game.
+  claim every earlier in @seated { (earlier == :friend) == (@opponent == :friend) }
   // The ambassador never loses, and never stands where it could be made to.
   claim if @opponent == :computer(:ambassador) {
     not @game.position.has_won(:blue) and is_red_safe(@game)
   }
-  // Nor did it at any move that could be taken back.
-  claim if @opponent == :computer(:ambassador) { was_red_safe(@game) }
-
-spec fn was_red_safe(game: Game) -> Bool {
-  every move in 0..game.moves.size {
-    if game.mover(move) == :blue { not has_sure_win(game.position_after(move), :blue) }
+  // Nor did it at any move that it heard.
+  claim every move in 0..@game.moves.size {
+    if @seated[move] == :computer(:ambassador) and @game.mover(move) == :blue {
+      not has_sure_win(@game.position_after(move), :blue)
+    }
   }
-}
 
 spec fn is_red_safe(game: Game) -> Bool {
   if game.position.has_won(:red) { return true }
@@ -92,7 +92,7 @@ pub fn Summit.pick(edit self, square: Square) -> Bool {
 pub fn Summit.let_rival_move(edit self) {
   claim if not old @awaits_rival() { identical(self, old self) }
 
-  // It's the move of the rank that was invited, and it's made on the board that isn't showing.
+  // It's the move of the rank that's at the table, and it's made on the board that isn't showing.
   claim if old @awaits_rival() and @opponent is :computer(rank) {
     rival.choose(rank, old @game.position, :red, luck(@deal.number, old @game.moves.size))
         is some(square)
@@ -114,10 +114,30 @@ pub fn Summit.was_made_by_a_person(self, move: Int) -> Bool {
   0 <= move < @game.moves.size and (@opponent == :friend or @game.mover(move) == :blue)
 }
 
-// Takes back a person's move and all the later ones, and seats them at the board that they had.
-pub fn Summit.take_back(edit self, move: Int) {
-  require @was_made_by_a_person(move)
-  claim identical(@deal, old @deal) and @opponent == old @opponent
+// The ambassador never loses, so it won't take over a game that's already lost.
+pub fn Summit.can_try_again(self, move: Int, opponent: Opponent) -> Bool {
+  claim result
+    == (@was_made_by_a_person(move) and match opponent {
+      :friend => @opponent == :friend
+      :computer(:ambassador) =>
+        @opponent != :friend and not has_sure_win(@game.position_after(move), :blue)
+      :computer(_) => @opponent != :friend
+    })
+
+  // Nobody is ever refused the opponent that they made the move against.
+  claim if @was_made_by_a_person(move) and opponent == @seated[move] { result }
+
+  if not @was_made_by_a_person(move) { return false }
+  if opponent == :friend or @opponent == :friend { return opponent == @opponent }
+  opponent != :computer(:ambassador)
+    or not rival.can_force_win(@game.position_after(move), :blue, 5)
+}
+
+// Takes back a person's move and all the later ones, and seats them at the board that they had,
+// across from this opponent.
+pub fn Summit.take_back(edit self, move: Int, opponent: Opponent) {
+  require @can_try_again(move, opponent)
+  claim identical(@deal, old @deal) and @opponent == opponent
   claim @game.opener == old @game.opener and @game.moves == (old @game.moves)[..move]
   claim @made_on == (old @made_on)[..move] and @showing == (old @made_on)[move]
   claim @seated == (old @seated)[..move]
@@ -125,31 +145,32 @@ pub fn Summit.take_back(edit self, move: Int) {
   // The person is never left with nothing to do, or playing for the other side.
   claim not @game.is_over() and not @awaits_rival() and @game.turn() == (old @game).mover(move)
 
+  @opponent = opponent
   @showing = @made_on[move]
   @game.take_back(move)
   @made_on.truncate(move)
   @seated.truncate(move)
 }
 
-// However the summit went on, taking a move back gives just the summit that it was made in. So the
-// same moves get the same replies.
+// However the summit went on, and whoever came to the table, trying a move again against the same
+// opponent gives just the summit that it was made in. So the same moves get the same replies.
 pub proof fn trying_again_leaves_no_trace(before: Summit, later: Summit, move: Int) {
   require later.was_made_by_a_person(move) and identical(later.deal, before.deal)
-  require later.opponent == before.opponent and later.game.opener == before.game.opener
+  require later.seated[move] == before.opponent and later.game.opener == before.game.opener
   require later.game.moves[..move] == before.game.moves
   require later.made_on[..move] == before.made_on and later.made_on[move] == before.showing
   require later.seated[..move] == before.seated
-  claim identical(taken_back(later, move), before)
+  claim identical(taken_back(later, move, before.opponent), before)
 
   // The position isn't compared above, since the moves settle it.
-  game.the_moves_make_the_game(taken_back(later, move).game, before.game)
+  game.the_moves_make_the_game(taken_back(later, move, before.opponent).game, before.game)
 }
 
-fn taken_back(summit: Summit, move: Int) -> Summit {
-  require summit.was_made_by_a_person(move)
+fn taken_back(summit: Summit, move: Int, opponent: Opponent) -> Summit {
+  require summit.can_try_again(move, opponent)
 
   var earlier = copy summit
-  earlier.take_back(move)
+  earlier.take_back(move, opponent)
   earlier
 }
 

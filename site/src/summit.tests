@@ -1,5 +1,6 @@
 import ./deal { Number }
 import ./grid { Position, squares }
+import ./story { played }
 
 type Step = pick(Square) | reply | swap
 
@@ -151,8 +152,78 @@ test "taking a move back gives the summit as it stood, however many attempts the
     }
 
     chosen = regret % stood.size
-    summit.take_back(stood[chosen].game.moves.size)
+    summit.take_back(stood[chosen].game.moves.size, opponent)
     expect summit == stood[chosen]
     stood.truncate(chosen)
+  }
+}
+
+fn numbers_to_try_again(summit: Summit, opponent: Opponent) -> List<Int> {
+  List.filled_by(11, number => number).filter(number => summit.can_try_again(number - 1, opponent))
+}
+
+test "any rank takes over at a person's move, but the ambassador not where they have a sure win" {
+  (lost, won) = (played(:cards, [0, 1, 7]), played(:cards, [0, 4, 2, 1]))
+  for rank in [Rank.attache, Rank.consul] {
+    expect numbers_to_try_again(lost, :computer(rank)) == [1, 3, 5]
+    expect numbers_to_try_again(won, :computer(rank)) == [1, 3, 5, 7]
+  }
+
+  expect numbers_to_try_again(lost, :computer(:ambassador)) == [1, 5]
+  expect numbers_to_try_again(won, :computer(:ambassador)) == [1]
+}
+
+test "a friend and the computer never take over from each other" {
+  var summit = Summit(Deal(7), :friend, :blue, :cards)
+  expect summit.pick(0) and summit.pick(4)
+  expect numbers_to_try_again(summit, :friend) == [1, 2]
+  expect numbers_to_try_again(summit, :computer(:consul)).is_empty()
+  expect numbers_to_try_again(played(:cards, [0, 1, 7]), :friend).is_empty()
+}
+
+test "the ambassador can't be beaten in any game that it takes over" {
+  // In this draw, blue has a sure win from move 3, and throws it away at move 7.
+  drawn = played(:cards, [4, 8, 6, 3, 1])
+  expect numbers_to_try_again(drawn, :computer(:ambassador)) == [1, 9]
+
+  for summit in [drawn, played(:cards, [0, 1, 7]), played(:cards, [0, 3, 2, 8, 7])] {
+    for number in numbers_to_try_again(summit, :computer(:ambassador)) {
+      games = endings(taken_back(summit, number - 1, :computer(:ambassador)))
+      expect not games.any(game => game.position.has_won(:blue))
+    }
+  }
+}
+
+// Each attempt says which free square the person takes at each move, and then which of their moves
+// to try again, against which rank.
+test "however often the rival changes, each move stays with the one who was at the table" (
+  number: Number,
+  first: Rank,
+  opener: Side,
+  attempts: [([Square; 9], Square, Rank); 4],
+) {
+  var summit = Summit(Deal(number), :computer(first), opener, :cards)
+  var rank = first, expected = List<Opponent>()
+  for (choices, regret, next) in attempts {
+    while not summit.game.is_over() {
+      move = summit.game.moves.size
+      free = summit.game.position.free_squares()
+      if summit.awaits_rival() {
+        reply = rival.choose(rank, summit.game.position, :red, luck(number, move))
+        summit.let_rival_move()
+        expect summit.game.moves[move] == reply
+      } else {
+        expect summit.pick(free[choices[move] % free.size])
+      }
+
+      expected.push(:computer(rank))
+      expect summit.seated == expected
+    }
+
+    numbers = numbers_to_try_again(summit, :computer(next))
+    again = numbers[regret % numbers.size] - 1
+    summit.take_back(again, :computer(next))
+    expected.truncate(again)
+    rank = next
   }
 }
