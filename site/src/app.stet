@@ -24,7 +24,7 @@ fn go_over() {
 
 fn try_again() {
   debrief = review.current else return
-  session.try_again_from(debrief.move)
+  session.try_again_from(debrief.move, debrief.next_opponent)
   review.close()
 }
 

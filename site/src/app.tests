@@ -1,7 +1,9 @@
-import test_tabs { BrowserTab, css, open_blank_tab, open_tab, wait }
+import test_tabs { BrowserTab, css, open_tab, wait }
 
 import ./deal { Deal }
-import ./helpers { draw, headline, lose, open_summit, play_card, swap_to, turn_to_chapter, win }
+import ./helpers {
+  draw, headline, lose, open_on_phone, open_summit, play_card, swap_to, turn_to_chapter, win,
+}
 
 with test_tabs
 
@@ -108,7 +110,7 @@ fn expect_to_fit(tab: BrowserTab, width: Int, height: Int) {
 
   parts = tab.bounding_boxes(
     css(
-      "h1, .docket, .attempt, .masthead button, .briefing :is(h2, p, button), .bubble, [role=tab]"
+      "h1, .docket, .attempt, .masthead button, .briefing :is(h2, p, button, select), .bubble, [role=tab]"
     )
   )
   expect parts.size >= 7 and not parts.any(part => part.overlaps(board))
@@ -126,11 +128,7 @@ test "on a phone, held either way, the board and its words and controls are all 
   // The first is the usual loss. The others have a long chapter, and a verdict that offers six
   // roads.
   (number, picks) = each((7, [0, 1, 7]), (2, [1, 2, 3]), (2, [1, 7, 2]))
-  tab = open_blank_tab()
-  tab.add_touch_screen()
-  tab.resize(width, height)
-  tab.set_reduced_motion(true)
-  tab.visit("/?summit={number}")
+  tab = open_on_phone(number, width, height)
   for square in picks {
     expect_to_fit(tab, width, height)
     play_card(tab, Deal(number).boards.cards[square].subject.name)
@@ -155,6 +153,28 @@ test "on a phone, held either way, the board and its words and controls are all 
   tab.click("Try again from here")
   expect_to_fit(tab, width, height)
   expect not tab.overflows_horizontally(css("html"))
+}
+
+test "on a phone, the debrief fits with a long verdict and the ambassador's refusal" {
+  set_time_limit(120s)
+
+  (width, height) = each((360, 640), (844, 390))
+  tab = open_on_phone(1, width, height)
+  cards = Deal(1).boards.cards
+  for square in [4, 3, 1, 2, 8] { play_card(tab, cards[square].subject.name) }
+  tab.click("Go over the game")
+  tab.click("Move 1")
+  tab.type("Rival", "Attaché")
+  tab.click("Try again from here")
+
+  // Only the attaché leaves a win to pass up so early, which makes the longest kind of verdict.
+  for square in [4, 7, 3, 1] { play_card(tab, cards[square].subject.name) }
+  tab.click("Go over the game")
+  tab.click("Compliments")
+  tab.click("Move 5")
+  tab.type("Rival", "Ambassador")
+  expect tab.has_text(css(".bubble"), "would have won at once") and tab.is_visible(css(".refusal"))
+  expect_to_fit(tab, width, height)
 }
 
 test "nothing that's clicked or pressed at random breaks the page" {

@@ -2,8 +2,9 @@
 import ./blend { Form }
 import ./game { Game }
 import ./grid { Square }
+import ./rival { Rank }
 import ./scene { Move, Scene, scene_of }
-import ./summit { Summit }
+import ./summit { Opponent, Summit }
 import ./verdict { Verdict, is_fair, judge }
 
 // It has its own copy of the summit and its own view, so nothing that's done here reaches the
@@ -14,7 +15,10 @@ pub type Debrief {
   // The move that's showing, counting from 0.
   pub readonly move: Int,
   pub readonly form: Form,
+  // Who's chosen to play on, should the person try again.
+  pub readonly next_opponent: Opponent,
 }
+  claim (@next_opponent == :friend) == (@summit.opponent == :friend)
   claim 0 <= @move < @verdicts.size
   claim @verdicts.size == @summit.game.moves.size and are_fair(@verdicts, @summit.game)
 
@@ -28,6 +32,7 @@ spec fn are_fair(verdicts: [Verdict], game: Game) -> Bool {
 pub fn Debrief.new(summit: Summit, form: Form) -> Debrief {
   require summit.game.is_over()
   claim identical(result.summit, summit) and result.form == form
+  claim result.next_opponent == summit.opponent
 
   // It opens at the last gaffe, or at the first move if there's none.
   claim result.move == 0 or result.verdicts[result.move].is_gaffe()
@@ -36,7 +41,8 @@ pub fn Debrief.new(summit: Summit, form: Form) -> Debrief {
   }
 
   verdicts = judge_all(summit.game)
-  Debrief { summit, verdicts, move: verdicts.find_last_where(it => it.is_gaffe()) else 0, form }
+  move = verdicts.find_last_where(it => it.is_gaffe()) else 0
+  Debrief { summit, verdicts, move, form, next_opponent: summit.opponent }
 }
 
 fn judge_all(game: Game) -> List<Verdict> {
@@ -67,6 +73,13 @@ pub fn Debrief.show(edit self, form: Form) {
   claim identical(self, Debrief { ..old self, form })
 
   @form = form
+}
+
+pub fn Debrief.choose_rival(edit self, rank: Rank) {
+  require @summit.opponent != :friend
+  claim identical(self, Debrief { ..old self, next_opponent: :computer(rank) })
+
+  @next_opponent = :computer(rank)
 }
 
 pub fn Debrief.is_flawless(self) -> Bool {

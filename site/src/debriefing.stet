@@ -3,8 +3,13 @@ import ./commentary
 import ./debrief { Debrief }
 import ./interpreter { Aside }
 import ./review
+import ./rival { Rank }
 
 pub view Debriefing(debrief: Debrief, on.try_again) {
+  live is_offered = debrief.summit.was_made_by_a_person(debrief.move)
+  live is_refused =
+    @is_offered and not debrief.summit.can_try_again(debrief.move, debrief.next_opponent)
+
   <div class="debriefing">
     <div class="verdict" aria-live="polite">
       <h2>{commentary.title(debrief)}</h2>
@@ -29,10 +34,20 @@ pub view Debriefing(debrief: Debrief, on.try_again) {
       </button>
     </div>
   </div>
-  <div class="row">
-    if debrief.summit.was_made_by_a_person(debrief.move) {
-      <button class="primary" on.click={on.try_again()}>"Try again from here"</button>
+  <div class="row ways-out">
+    if @is_offered {
+      <button class="primary" disabled={@is_refused} on.click={on.try_again()}>
+        "Try again from here"
+      </button>
+      if debrief.next_opponent is :computer(chosen) {
+        <select aria-label="Rival" value={chosen} on.change={review.choose_rival(value)}>
+          for rank in Rank.all { <option value={rank.name}>{rank.title}</option> }
+        </select>
+      }
     }
     <button class="ghost end" on.click={review.close()}>"Back to the table"</button>
   </div>
+  if @is_refused {
+    <p class="refusal" role="alert">"You have a sure win here, so the Ambassador declines."</p>
+  }
 }

@@ -6,9 +6,18 @@
 //     wobbly     weather   coffee    navy
 //
 // Its diagonals are damp, from the parrot, and dull, from the garden.
-import test_tabs { BrowserTab, css, open_tab, wait }
+import test_tabs { BrowserTab, css, open_blank_tab, open_tab, wait }
 
 pub fn open_summit() -> BrowserTab { open_tab("/?summit=7") }
+
+pub fn open_on_phone(number: Int, width: Int, height: Int) -> BrowserTab {
+  tab = open_blank_tab()
+  tab.add_touch_screen()
+  tab.resize(width, height)
+  tab.set_reduced_motion(true)
+  tab.visit("/?summit={number}")
+  tab
+}
 
 // Claims a card, and waits for the reply.
 pub fn play_card(tab: BrowserTab, subject: Str) {

@@ -1,6 +1,7 @@
 // The debrief that's open on the page.
 import ./blend { Form }
 import ./debrief { Debrief }
+import ./rival { Rank }
 import ./summit { Summit }
 
 pub var current: Debrief? = none
@@ -15,4 +16,8 @@ pub fn turn_to(move: Int) {
 
 pub fn show(form: Form) {
   if edit @current is some(debrief) { debrief.show(form) }
+}
+
+pub fn choose_rival(rank: Rank) {
+  if edit @current is some(debrief) { debrief.choose_rival(rank) }
 }

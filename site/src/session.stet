@@ -31,8 +31,8 @@ pub fn begin(opponent: Opponent, opener: Side) {
   @attempt = 1
 }
 
-pub fn try_again_from(move: Int) {
-  @current.take_back(move, @current.opponent)
+pub fn try_again_from(move: Int, opponent: Opponent) {
+  @current.take_back(move, opponent)
   @attempt += 1
 }
 

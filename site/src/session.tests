@@ -1,6 +1,9 @@
 import test_tabs { BrowserTab, css, wait }
 
-import ./helpers { go_over_a_loss, headline, number_of, open_summit, play_card, play_road, swap_to }
+import ./helpers {
+  draw, go_over_a_loss, headline, number_of, open_summit, play_card, play_road, swap_to,
+  turn_to_chapter,
+}
 import ./rival { Rank }
 
 with test_tabs
@@ -214,6 +217,7 @@ test "either friend can try any move again, and the screen goes on turning" {
   expect tab.count(css(".minutes .badge")) == 0
   for number in 1..=9 {
     expect headline(tab).starts_with("Move {number},") and tab.is_visible("Try again from here")
+    expect not tab.is_visible("Rival")
     tab.click("Next")
   }
 
@@ -231,4 +235,126 @@ test "whichever friend opens gets the board that's showing" {
   tab.click(each("You", "Your rival"))
   tab.click("Begin")
   expect tab.count(css(".road-piece.open")) == 9
+}
+
+fn retry_against(tab: BrowserTab, number: Int, title: Str) {
+  tab.press_in("Move {number}", "enter")
+  tab.type("Rival", title)
+  retry_move(tab, number)
+}
+
+// The rival's part in each move, from the first.
+fn rivals_minuted(tab: BrowserTab) -> List<Text> {
+  tab.texts(css(".minutes small")).filter(it => not it.starts_with("You ")).reversed()
+}
+
+// Claims a card, and returns the subject of the reply.
+fn reply_to(tab: BrowserTab, subject: Str) -> Text {
+  play_card(tab, subject)
+  tab.texts(css(".minutes .red .on-cards"))[0].split(' ').list()[1]
+}
+
+test "the attaché takes over a lost game, and the consul can take it back" {
+  tab = go_over_a_loss()
+  expect headline(tab) == "Move 3, by you" and tab.value("Rival") == "consul"
+  retry_against(tab, 3, "Attaché")
+  expect attempt_label(tab) == "Attempt 2" and reply_to(tab, "railway") == "coffee"
+  play_card(tab, "garden")
+  expect headline(tab) == "You won!"
+  expect rivals_minuted(tab)
+    == ["Consul heard", "Consul said", "Attaché heard", "Attaché said", "Attaché heard"]
+
+  tab.click("Go over the game")
+  expect headline(tab) == "Move 4, by the Attaché"
+  expect tab.is_visible(
+    "The Attaché took the coffee, a gaffe that turned a win into a loss."
+      + " The garden would have kept the win."
+  )
+  tab.press_in("Move 2", "enter")
+  expect headline(tab) == "Move 2, by the Consul"
+  expect tab.has_text(css(".bubble"), "The Consul took the hotel,")
+  tab.click("Next")
+  expect tab.value("Rival") == "attache"
+
+  retry_against(tab, 3, "Consul")
+  expect attempt_label(tab) == "Attempt 3" and reply_to(tab, "railway") == "garden"
+  expect rivals_minuted(tab) == ["Consul heard", "Consul said", "Consul heard", "Consul said"]
+}
+
+test "the ambassador takes over from the first move, and a new summit starts on it" {
+  tab = go_over_a_loss()
+  retry_against(tab, 1, "Ambassador")
+  expect ["parrot", "railway", "coffee"].map(it => reply_to(tab, it))
+    == ["speech", "garden", "weather"]
+  expect headline(tab) == "The Ambassador won!"
+  tab.click("New summit")
+  expect tab.is_checked("The Ambassador")
+}
+
+test "the ambassador finishes the consul's game, but won't go back to where that was lost" {
+  tab = go_over_a_loss()
+  retry_against(tab, 5, "Ambassador")
+  expect ["navy", "castle"].map(it => reply_to(tab, it)) == ["speech", "weather"]
+  expect headline(tab) == "The Ambassador won!"
+  expect rivals_minuted(tab) == [
+    "Consul heard", "Consul said", "Consul heard", "Consul said",
+    "Ambassador heard", "Ambassador said", "Ambassador heard", "Ambassador said",
+  ]
+
+  tab.click("Go over the game")
+  expect headline(tab) == "Move 3, by you" and tab.value("Rival") == "ambassador"
+  expect tab.is_disabled("Try again from here")
+  for (number, title) in [(2, "Consul"), (4, "Consul"), (6, "Ambassador"), (8, "Ambassador")] {
+    tab.press_in("Move {number}", "enter")
+    expect headline(tab) == "Move {number}, by the {title}"
+  }
+}
+
+test "left alone, the choice keeps the rival who finished, even from before they sat down" {
+  tab = go_over_a_loss()
+  retry_against(tab, 5, "Attaché")
+  play_card(tab, "coffee")
+  expect headline(tab) == "The Attaché won!"
+  tab.click("Go over the game")
+  retry_move(tab, 3)
+  expect reply_to(tab, "railway") == "coffee"
+  expect rivals_minuted(tab) == ["Consul heard", "Consul said", "Attaché heard", "Attaché said"]
+}
+
+fn go_over_a_draw() -> BrowserTab {
+  tab = open_summit()
+  tab.set_frame_rate(5)
+  draw(tab)
+  tab.click("Go over the game")
+  tab
+}
+
+test "a rival who takes over makes the same reply on either board" {
+  on_map = go_over_a_draw()
+  retry_against(on_map, 5, "Attaché")
+  swap_to(on_map, "Compliments")
+  play_road(on_map, "Eden Walk")
+  expect on_map.texts(css(".minutes .red .on-map"))[0].ends_with(" is Eloquent Row!")
+  play_road(on_map, "Marvel Mile")
+  expect headline(on_map) == "You won!"
+
+  on_cards = go_over_a_draw()
+  retry_against(on_cards, 5, "Attaché")
+  expect reply_to(on_cards, "garden") == "speech"
+}
+
+test "the reveal doesn't name a rival who only heard the last move" {
+  tab = go_over_a_draw()
+  retry_against(tab, 9, "Attaché")
+  play_card(tab, "coffee")
+  expect headline(tab) == "A diplomatic draw." and rivals_minuted(tab)[8] == "Attaché heard"
+
+  tab.click("Reveal what happened")
+  var told = ""
+  for chapter in 1..=5 {
+    turn_to_chapter(tab, chapter)
+    told += tab.texts(css(".narration, [role=tab]")).join(" ")
+  }
+
+  expect told.contains("the Consul") and not told.contains("Attaché")
 }
