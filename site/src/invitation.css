@@ -14,3 +14,21 @@ fieldset { display: grid; gap: 0.4rem; }
 
 .choice:has(:checked) { border-color: var(--primary-text); background: color-mix(in srgb, var(--primary) 10%, transparent); }
 small { display: block; color: var(--muted-foreground); }
+
+/* On a phone, held either way, the whole dialog has to fit on the screen. */
+@media (max-width: 500px), (max-height: 500px) {
+  :global(dialog):has(.rivals) { padding: 0.9rem; }
+  form { gap: 0.6rem; }
+  legend { margin: 0; padding: 0 0 0.2rem; }
+  footer { margin: 0; padding: 0; border: none; }
+  .choice { padding: 0.35rem 0.6rem; line-height: 1.25; }
+}
+
+/* Held sideways, it has width to spare. */
+@media (max-height: 500px) and (min-width: 600px) {
+  :global(dialog):has(.rivals) { width: 46rem; }
+  form, .rivals { display: grid; grid-template-columns: 1fr 1fr; column-gap: 0.4rem; }
+  h2, .rivals { grid-column: 1 / -1; }
+  footer { align-self: end; }
+  small { font-size: 0.8rem; }
+}

@@ -29,7 +29,7 @@ pub view Invitation(last: Terms, on.begin: Terms, on.close) {
   <dialog.Dialog aria-labelledby="invitation-title" on.close={on.close()}>
     <form on.submit={on.begin(@terms)}>
       <h2 id="invitation-title">"Call a new summit"</h2>
-      <fieldset>
+      <fieldset class="rivals">
         <legend>"Your rival"</legend>
         for opponent in opponents key title(opponent) {
           <Choice

@@ -1,6 +1,6 @@
 import test_tabs { css, open_tab, wait }
 
-import ./helpers { headline, lose, open_summit, play_card, swap_to }
+import ./helpers { headline, lose, open_on_phone, open_summit, play_card, swap_to }
 
 with test_tabs
 
@@ -79,4 +79,29 @@ test "the first move can be given away, and taken back" {
     tab.click("Begin")
     expect headline(tab) == if opener == "You" { "Your move." } else { "The Consul is thinking…" }
   }
+}
+
+test "on a phone, held either way, the whole dialog is in view" {
+  (width, height) = each((360, 640), (844, 390))
+  tab = open_on_phone(7, width, height)
+  lose(tab)
+  tab.click("Go over the game")
+  tab.click("New summit")
+
+  frame = tab.bounding_box(css("dialog"))
+  expect frame.x >= 0.0 and frame.x + frame.width <= F64(width)
+  expect frame.y >= 0.0 and frame.y + frame.height <= F64(height)
+
+  // These are the title, two legends, four rivals and their reputations, two openers and two
+  // buttons.
+  parts = tab.bounding_boxes(css("dialog :is(h2, legend, label, small, button)"))
+  expect parts.size == 15
+  for box in parts {
+    expect box.x >= frame.x and box.x + box.width <= frame.x + frame.width
+    expect box.y >= frame.y and box.y + box.height <= frame.y + frame.height
+  }
+
+  // If it had to scroll at all, the margin at one end would be cut short.
+  form = tab.bounding_box(css("dialog form"))
+  expect frame.height - form.height >= frame.width - form.width - 1.0
 }
