@@ -234,3 +234,38 @@ test "whoever opens and however they swap, the story is about the right board, e
     )
   }
 }
+
+test "wherever the rival changes, the story credits the threat, its answer and the win rightly" (
+  number: Number,
+  ranks: (Rank, Rank),
+  opener: Side,
+  attempts: [[(Bool, Square); 9]; 2],
+) {
+  (first, _) = play_out(Summit(Deal(number), :computer(ranks.0), opener, :cards), attempts[0])
+  for change in 0..first.game.moves.size {
+    if not first.can_try_again(change, :computer(ranks.1)) { continue }
+
+    var resumed = copy first
+    resumed.take_back(change, :computer(ranks.1))
+    (summit, _) = play_out(resumed, attempts[1])
+    point = turning_point.find(summit.game) else continue
+    chapters = tell(summit)
+    titles =
+      List.filled_by(9, move => "{if move < change { ranks.0.title } else { ranks.1.title }}")
+
+    // A threat is made by taking the second of its two pieces.
+    made_at = try summit.game.moves.find_last_where(square => point.threat.held().has(square))
+    if point.maker == :red {
+      expect chapters[0].text.starts_with("The {titles[made_at]} needed")
+      expect chapters[2].title == "What the {titles[made_at]} saw"
+    } else {
+      expect chapters[1].title == "What the {titles[point.move]} faced"
+      expect Rank.all.all(
+        it => chapters[1].text.contains(it.title) == (it.title == titles[point.move])
+      )
+    }
+
+    expect chapters[4].text.starts_with("The {ranks.1.title} got three")
+      == summit.game.position.has_won(:red)
+  }
+}

@@ -34,6 +34,13 @@ pub type Summit {
   claim @seated.size == @game.moves.size
   // A friend and the computer never share a game.
   claim every earlier in @seated { (earlier == :friend) == (@opponent == :friend) }
+  // Each of the computer's moves is the very one that the rank it's credited to makes there.
+  claim every move in 0..@game.moves.size {
+    if @seated[move] is :computer(rank) and @game.mover(move) == :red {
+      rival.choose(rank, @game.position_after(move), :red, luck(@deal.number, move))
+        == @game.moves[move]
+    }
+  }
   // The ambassador never loses, and never stands where it could be made to.
   claim if @opponent == :computer(:ambassador) {
     not @game.position.has_won(:blue) and is_red_safe(@game)
@@ -190,6 +197,10 @@ spec fn is_one_move_on(after: Summit, before: Summit, square: Square, board: Boa
 fn luck(number: Int, move: Int) -> Size { random.stream(number, move).below(2520) }
 
 fn Summit.play(edit self, square: Square, board: Board) -> Bool {
+  proved require if @opponent is :computer(rank) and @awaits_rival() {
+    rival.choose(rank, @game.position, :red, luck(@deal.number, @game.moves.size)) == square
+  }
+
   proved require if @opponent == :computer(:ambassador) and @awaits_rival() {
     foresight.is_safe(@game.position, :red, square)
   }

@@ -77,6 +77,9 @@ pub fn called(opponent: Opponent, side: Side) -> Text {
 // What the maker of a move is called, whoever has come to the table since.
 pub fn maker_of(summit: Summit, move: Int) -> Text {
   require 0 <= move < summit.game.moves.size
+  claim if summit.seated[move] is :computer(rank) and summit.game.mover(move) == :red {
+    result == "the {rank.title}"
+  }
 
   called(summit.seated[move], summit.game.mover(move))
 }
