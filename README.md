@@ -15,8 +15,9 @@ It's written in Stet, whose pages are experimental. This one has only been tried
 - **Should the Ambassador take over a game that's already lost?** It doesn't. The ticket offers all
   three ranks at any of a person's moves, but it doesn't mention the rule that the Ambassador never
   loses, which the New summit dialog promises. Where the player has a sure win, both can't hold, so
-  the rule was kept. That's move 3 of the ticket's lost game, and the last moves of most wins. If it
-  should play on there, the promise would become "never loses a game that could be saved".
+  the rule was kept. That's move 3 of the ticket's lost game, and in a win, every move after the
+  rival's last gaffe. If it should play on there, the promise would have to become "never loses a
+  game that could be saved".
 
 ## Playing
 
@@ -94,13 +95,17 @@ grievance or a town is a line.
 - **Winning.** An envoy has won just when they hold three cards that share a grievance, and just
   when they hold three roads that meet at a town. The sets that a win lights are just the winner's.
 - **Turns.** The envoys take turns, nothing is claimed twice or after the end, and there are never
-  two winners. A move is recorded with the board that its maker had, and changes nothing else.
+  two winners. A move is recorded with the board that its maker had and the opponent who was at the
+  table, and changes nothing else.
 - **The view.** The computer makes the same move whichever view is showing, or was showing earlier.
   Swapping changes nothing but the view.
-- **The rival.** The rank that a summit began with makes all of the computer's moves. On its turn,
-  it always claims something that's free, and never passes up a win. Failing that, the Consul and
-  the Ambassador block a threat if there is one. The Ambassador never loses, whoever opens. That the
-  page begins the summit that the dialog asked for is only tested.
+- **The rival.** The rank that's at the table makes the computer's moves. On its turn, it always
+  claims something that's free, and never passes up a win. Failing that, the Consul and the
+  Ambassador block a threat if there is one. The Ambassador never loses, whoever opens and wherever
+  it takes over. That the page begins the summit that the dialog asked for is only tested.
+- **Credit.** Each of the computer's moves stays recorded under the rank that made it, through any
+  number of attempts, and is the very move that this rank makes there. That the minutes, the debrief,
+  the reveal and the result take their names from the right move's record is only tested.
 - **The interpreter.** A move's complaint and its compliment name a card and that card's own road.
   The lists of grievances and virtues in them are only tested, and so is the page's asking for the
   right move's words.
@@ -117,12 +122,15 @@ grievance or a town is a line.
   move, or one in a game already lost, is never blamed, and no piece that's offered leads to a
   forced loss. It opens at the last gaffe, or else at move 1, and goes back to the position just
   before the move. Putting a verdict into words, and marking the minutes, are only tested.
-- **Going over a game.** Stepping changes only the debrief's move, and swapping only its view. That
-  the page's controls leave the table alone is only tested.
-- **Trying again.** Only a person's move can be taken back. That gives just the summit that they
-  made it in, with the same boards, rival, opener, earlier moves and view, and it's their turn. So
-  the computer replies as it would have, and the Ambassador still never loses. That the page takes
-  back the move that's showing, and counts the attempts, is only tested.
+- **Going over a game.** Stepping changes only the debrief's move, and swapping only its view. It
+  opens with the rival who finished chosen, and choosing another changes only that choice. That the
+  page's controls leave the table alone is only tested.
+- **Trying again.** Only a person's move can be taken back. It's then their turn against the chosen
+  rival, with the same boards, opener, earlier moves and view. Any rank can take over from another,
+  except the Ambassador where the person has a sure win, and none from a friend. The rival that the
+  move was made against is never refused, and gives just the summit that it was made in, so the
+  computer replies as it would have. That the page takes back the move that's showing, seats the
+  rival that's chosen and counts the attempts is only tested.
 
 **Checked on every deal.** The first two of those hold because the dealer checks its own boards and
 labels, and would panic rather than use bad ones. The checks are proved, and the dealer isn't.
@@ -141,10 +149,11 @@ labels, and would panic rather than use bad ones. The checks are proved, and the
 - Where two roads run close, the pointer is on the one that shows. That's tried on the atlas's five
   plans, of which the other 15 are reflections.
 - The story's sentences name the right envoy and pieces, in generated games with swaps at any move.
-  So do the debrief's, in each view.
+  So do the debrief's, in each view. The story names the right rival wherever another takes over.
 - The grid can't be chosen until the reveal has shown it, and its gold line is clear of the names.
-- Play, the reveal and the debrief fit at 360 by 640 and 844 by 390, in three games. That's in the
-  Liberation fonts, and upright there's room for only about two more lines in a wider one.
+- Play, the reveal and the debrief fit at 360 by 640 and 844 by 390, in three games, and so does the New
+  summit dialog. That's in the Liberation fonts. Upright, there's room for only about two more lines
+  in a wider one, or one while the Ambassador's refusal shows.
 
 ## The code
 
@@ -163,4 +172,5 @@ It's all in site/src, with each file's tests and styles beside it.
 | The rest of the page | app, interpreter, minutes, narration, debriefing, invitation |
 
 The page uses Stet's look, icons, tabs and dialog. It leaves out tooltips, since every control has
-its label showing, and shortcuts, since Tab and Enter reach everything.
+its words showing, and shortcuts, since Tab and Enter reach everything. The choice of rival is the
+browser's own select, since three plain words need neither menus' markup nor combobox's search.
