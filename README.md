@@ -84,56 +84,55 @@ ones are taken back, and its maker is to play, on the board that they made it on
 This gives away the ending: both boards are noughts and crosses. A card or a road is a square, and a
 grievance or a town is a line.
 
-**Proved,** by `stet prove`, and where each proof stops. None of them is about what's drawn.
+**Proved,** by `stet prove`. The proofs cover the rules, and stop short of the page. So it's only
+tested that each control and timer does the right thing to the right move, that the sentences name
+the right envoy and pieces, that attempts are counted, and that the picture is drawn as it should be.
 
-- **The boards.** A game can only be played on boards that have passed `boards.verify`. It accepts a
-  pair just when each card has exactly one road and each road one card, and the same sets of three
-  win on the cards, on the map and on the grid.
-- **Their labels.** Each line's town and grievance, which the map, the verdict and the reveal read,
-  are on just that line's roads and cards. A card's grievances translate to just the towns on its
-  road, and a road's stops are its own towns' sites. The curve through the stops is only tested.
+- **The boards.** A game can only be played on boards that have passed a check. A pair passes just
+  when each card has exactly one road and each road one card, and the same sets of three win on the
+  cards, on the map and on the grid.
+- **Their labels.** Each grievance is on just the three cards that win with it, and its town is on
+  just their roads. A road's stops on the map are its own towns.
 - **Winning.** An envoy has won just when they hold three cards that share a grievance, and just
-  when they hold three roads that meet at a town. The sets that a win lights are just the winner's.
+  when they hold three roads that meet at a town. A win picks out the winner's sets, and no others.
 - **Turns.** The envoys take turns, nothing is claimed twice or after the end, and there are never
-  two winners. A move is recorded with the board that its maker had and the opponent who was at the
-  table, and changes nothing else.
+  two winners. Each move is recorded with its maker's board and the rival who was at the table.
 - **The view.** The computer makes the same move whichever view is showing, or was showing earlier.
   Swapping changes nothing but the view.
-- **The rival.** The rank that's at the table makes the computer's moves. On its turn, it always
-  claims something that's free, and never passes up a win. Failing that, the Consul and the
-  Ambassador block a threat if there is one. The Ambassador never loses, whoever opens and wherever
-  it takes over. That the page begins the summit that the dialog asked for is only tested.
+- **The rival.** The rank that's at the table makes the computer's moves. It always claims something
+  that's free, and never passes up a win. If it can't win, the Consul or the Ambassador blocks a
+  threat if there is one. The Ambassador never loses, whoever opens. That holds when it takes over
+  too, but only because it declines a game that's already lost.
 - **Credit.** Each of the computer's moves stays recorded under the rank that made it, through any
-  number of attempts, and is the very move that this rank makes there. That the minutes, the debrief,
-  the reveal and the result take their names from the right move's record is only tested.
-- **The interpreter.** A move's complaint and its compliment name a card and that card's own road.
-  The lists of grievances and virtues in them are only tested, and so is the page's asking for the
-  right move's words.
-- **The reveal.** Whoever opened, the threat that it picks was really there, was made by the side
-  that it says, and was really missed, doubled or blocked. A double threat counts as hopeless only
-  if every move lost, and a block as in time only if the threat's maker never had a win to take.
-  Otherwise it finds a win that was really passed up. It finds no threat only in a draw that never
-  had one. It goes back to that position on the board where the threat had to be answered, and
-  lights it there, on the other board and on the grid. Which block a draw is told by, the story of a
-  draw without a threat, what the last chapter lights, and the story's sentences are only tested.
-- **The debrief.** Each move's verdict has its maker's true prospect before and after, and is a gaffe
-  just when that got worse. The pieces offered, and those picked out to be lit, are just the ones
-  that would have kept it, in every view. The missed wins are just those that were there. A winning
-  move, or one in a game already lost, is never blamed, and no piece that's offered leads to a
-  forced loss. It opens at the last gaffe, or else at move 1, and goes back to the position just
-  before the move. Putting a verdict into words, and marking the minutes, are only tested.
-- **Going over a game.** Stepping changes only the debrief's move, and swapping only its view. It
-  opens with the rival who finished chosen, and choosing another changes only that choice. That the
-  page's controls leave the table alone is only tested.
+  number of attempts, and is the very move that this rank makes there.
+- **The interpreter.** A move's complaint names its card, and its compliment names that card's road.
+  The grievances and virtues that they list are only tested.
+- **The reveal.** The threat that it picks was really there, and was really missed, doubled or
+  blocked. Only a draw that never had a threat is told without one.
+  - A double threat is called hopeless only if every move lost, and a block "just in time" only if
+    the threat's maker never had a win to take. Otherwise it finds a win that was really passed up.
+    A block can still be "just in time" when the blocker could have won instead.
+  - It goes back to the position and the board where the threat had to be answered, and lights the
+    threat there, on the other board and on the grid.
+  - Which block it picks in a draw, how it tells a draw without a threat, and what its last chapter
+    lights are only tested.
+- **The debrief.** It opens at the last gaffe, or else at move 1, with the rival who finished chosen.
+  - Each move is shown from the position just before it, with its maker's true prospect before and
+    after. It's a gaffe just when that got worse, so a winning move, or one in a game already lost,
+    is never blamed.
+  - For a gaffe, the pieces that are offered and lit are just those that would have kept the
+    prospect, in every view. None leads to a forced loss. The wins that a move is said to have
+    passed up are just those that were there.
+  - Stepping, swapping and choosing a rival each change just that one thing in the debrief.
 - **Trying again.** Only a person's move can be taken back. It's then their turn against the chosen
-  rival, with the same boards, opener, earlier moves and view. Any rank can take over from another,
-  except the Ambassador where the person has a sure win, and none from a friend. The rival that the
-  move was made against is never refused, and gives just the summit that it was made in, so the
-  computer replies as it would have. That the page takes back the move that's showing, seats the
-  rival that's chosen and counts the attempts is only tested.
+  rival, on the board that they made that move on. The boards, the opener and the earlier moves stay.
+  - Any rank can take over from another, except the Ambassador where the person has a sure win. A
+    friend and the computer never take over from each other.
+  - The rival that the move was made against is never refused. The game is then just as it was
+    before that move, so the same moves get the same replies.
 
-**Checked on every deal.** The first two of those hold because the dealer checks its own boards and
-labels, and would panic rather than use bad ones. The checks are proved, and the dealer isn't.
+**Checked on every deal.** The rules on the boards and their labels hold because the dealer checks
+its own work, and would panic rather than use a bad pair. The checks are proved, and the dealer isn't.
 
 **Only tested,** by `stet test`:
 
