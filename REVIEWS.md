@@ -11,7 +11,7 @@ One small bug was found, in the layout. No wrong move, winner, verdict or credit
   the Ambassador.
 - **Right answer.** The whole board is on the screen with its words and controls. README.md promises
   that "on a phone, down to 360 by 640 or 844 by 390".
-- **What it did.** This many pixels of the board were below the screen:
+- **What it did.** At least this many pixels of the board were below the screen:
 
   | Screen | In play | Reveal and debrief | With the Ambassador's refusal |
   |-|-|-|-|
@@ -21,7 +21,7 @@ One small bug was found, in the layout. No wrong move, winner, verdict or credit
   | 412 by 660 | 0 | 0 | 8 |
 
   At 540 by 720, the reveal talks about Old Timeless while that town is at the screen's edge, and
-  the rest of Gallant Quay is out of sight. Scrolling brings it back. Fifteen other phone sizes fit,
+  the rest of Gallant Quay is out of sight. Scrolling brings it back. Fourteen other phone sizes fit,
   among them the two that README.md names.
 
 ### For the owner to decide
