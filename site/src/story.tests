@@ -73,6 +73,32 @@ test "a block that came after a win was passed up isn't said to be just in time"
       + " free. The Consul took it, but you could have won with Eden Walk at move 7."
 }
 
+test "a block that was made in place of a win is told with the piece that would have won" {
+  chapters = tell(played(:cards, [0, 4, 2, 7, 3]))
+  expect chapters[0].title == "Back to move 7"
+  expect chapters[1].text
+    == "The weather and the navy are both wobbly. So is the coffee, which was still free."
+      + " You took it, but could have won instead, with the railway."
+}
+
+test "the win that a blocker passed up is named on the board that they blocked on" {
+  var summit = played(:cards, [0, 4, 2])
+  summit.swap_boards()
+  for square in [7, 3] {
+    expect summit.pick(square)
+    summit.let_rival_move()
+  }
+
+  expect tell(summit)[1].text
+    .ends_with("You took it, but could have won instead, with Marvel Mile.")
+}
+
+test "a rival who had nothing better to do still blocks just in time" {
+  chapters = tell(played(:cards, [0, 3, 2, 8, 7]))
+  expect chapters[0].title == "Back to move 8"
+  expect chapters[1].text.ends_with("The Consul took it just in time.")
+}
+
 test "a double threat isn't said to be hopeless when it could have been beaten to the win" {
   // Blue held the railway and the garden, so the parrot would have won.
   chapters = tell(played(:cards, [5, 1, 2, 6]))
