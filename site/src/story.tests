@@ -2,6 +2,7 @@ import ./deal { Deal, Number }
 import ./grid { Side, Square, lines, squares }
 import ./rival { Rank }
 import ./summit { Opponent }
+import ./verdict { judge }
 
 // Plays summit 7 against the consul. Its grid is drawn in helpers.tests.
 pub fn played(board: Board, picks: [Square]) -> Summit {
@@ -294,4 +295,57 @@ test "wherever the rival changes, the story credits the threat, its answer and t
     expect chapters[4].text.starts_with("The {ranks.1.title} got three")
       == summit.game.position.has_won(:red)
   }
+}
+
+test "in every draw, a block is told as it really was, and a gaffe is never just in time" {
+  set_time_limit(120s)
+
+  expect check_every_draw(Summit(Deal(7), :friend, each(Side.blue, Side.red), :map)) == 46_080
+}
+
+// Returns how many draws there were.
+fn check_every_draw(summit: Summit) -> Int {
+  if summit.game.outcome() is some(outcome) {
+    if outcome != :drawn { return 0 }
+    check_block(summit)
+    return 1
+  }
+
+  summit.game.position.free_squares().sum(square => {
+    var next = copy summit
+    expect next.pick(square)
+    check_every_draw(next)
+  })
+}
+
+fn check_block(summit: Summit) {
+  game = summit.game
+  move = turning_point.find(game)?.move else return
+  chapters = tell(summit)
+  side = game.mover(move)
+  if chapters.any(chapter => chapter.text.contains("just in time")) {
+    expect not judge(game.position_after(move), side, game.moves[move]).is_gaffe()
+  }
+
+  (blocker, maker) = (called(:friend, side), called(:friend, side.other()))
+  (text, wins) = (chapters[1].text, winning_roads(summit, move))
+  if any it in 0..9 {
+    game.mover(it) != side and not winning_roads(summit, it).is_empty()
+  } {
+    expect text.contains("{blocker} took it, but {maker} could have won with")
+  } else if wins.is_empty() {
+    expect text.ends_with("{blocker} took it just in time.")
+  } else {
+    expect wins.any(
+      road => text.ends_with("{blocker} took it, but could have won instead, with {road}.")
+    )
+  }
+}
+
+// The roads that would have won at once for the maker of this move.
+fn winning_roads(summit: Summit, move: Int) -> List<Text> {
+  before = summit.game.position_after(move)
+  squares
+    .filter(square => before.wins_with(summit.game.mover(move), square))
+    .map(square => "{summit.deal.boards.roads[square].subject.road_name}")
 }

@@ -2,6 +2,7 @@
 import ./foresight { has_sure_win, is_doomed }
 import ./game { Game, Outcome }
 import ./grid { Line, Position, Side, Square, line_numbers, lines, squares }
+import ./verdict { judge }
 
 // One side holds all of the line but the gap, which is free.
 pub data Threat { line: Line, gap: Square }
@@ -101,6 +102,13 @@ pub fn find(game: Game) -> TurningPoint? {
     :won(_) => last_chance(game)
     :drawn => closest_call(game)
   }
+}
+
+// The story praises a block that's in time, so the debrief mustn't blame it.
+pub proof fn a_timely_block_is_no_gaffe(game: Game, point: TurningPoint) {
+  require is_true_of(point, game) and point.fate == :blocked
+  claim not judge(game.position_after(point.move), game.mover(point.move), game.moves[point.move])
+    .is_gaffe()
 }
 
 fn last_chance(game: Game) -> TurningPoint? {
