@@ -109,9 +109,11 @@ the right envoy and pieces, that attempts are counted, and that the picture is d
   The grievances and virtues that they list are only tested.
 - **The reveal.** The threat that it picks was really there, and was really missed, doubled or
   blocked. Only a draw that never had a threat is told without one.
-  - A double threat is called hopeless only if every move lost, and a block "just in time" only if
-    the threat's maker never had a win to take. Otherwise it finds a win that was really passed up.
-    A block can still be "just in time" when the blocker could have won instead.
+  - A double threat is called hopeless only if every move lost. A block is "just in time" only if
+    the threat's maker never had a win to take, and the blocker couldn't have won with that move. So
+    it's never a move that the debrief calls a gaffe.
+  - Otherwise it finds a win that was really passed up. For a block, that's the maker's if they ever
+    had one, and else the blocker's.
   - It goes back to the position and the board where the threat had to be answered, and lights the
     threat there, on the other board and on the grid.
   - Which block it picks in a draw, how it tells a draw without a threat, and what its last chapter
@@ -142,6 +144,7 @@ its own work, and would panic rather than use a bad pair. The checks are proved,
   never notices a threat, the Consul lays traps, and both can be beaten.
 - Every move from every position, whoever opened, is also judged as a plain model judges it.
 - Finding the reveal's threat doesn't panic in any of the 510,336 games, and it's checked in each.
+  So is the sentence about the block, in each of the 92,160 draws.
 - The page itself, by example games: the dialog, the timers, a friend's turn at the screen, that a
   click claims the piece that it lands on, and all that's drawn. In summit 7, that includes every
   card, road and translation, and every label on the grid.

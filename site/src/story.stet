@@ -102,6 +102,9 @@ fn the_answer(summit: Summit, point: TurningPoint, board: Board) -> Text {
   match point.fate {
     :missed => sentence("{who} took {taken} instead")
     :blocked => sentence("{who} took it just in time")
+    :needlessly_blocked(win) => sentence(
+      "{who} took it, but could have won instead, with {piece_name(summit.deal, win, board)}"
+    )
     :doubled(second) => sentence(
       "{piece_name(summit.deal, second.gap, board)} would have won too, and {who} couldn't take both"
     )

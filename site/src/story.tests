@@ -226,6 +226,7 @@ test "whoever opens and however they swap, the story is about the right board, e
     :doubled(_) => "couldn't take both"
     :beatable(_, _) => "could have won first"
     :blocked => "took it just in time"
+    :needlessly_blocked(_) => "took it, but could have won instead"
     :spared(_, _) => "took it, but {called(opponent, facing.other())} could have won"
   }
 
@@ -238,7 +239,7 @@ test "whoever opens and however they swap, the story is about the right board, e
     :doubled(second) => [second.gap]
     :beatable(second, win) => [second.gap, win]
     :blocked => []
-    :spared(_, win) => [win]
+    :needlessly_blocked(win) | :spared(_, win) => [win]
   }
 
   expect named_in(chapters[1].text, deal, faced)

@@ -28,8 +28,10 @@ pub type Fate =
   | doubled(Threat)
   // It came with a second threat, but whoever faced them could have won first.
   | beatable(second: Threat, win: Square)
-  // It was blocked in time, and its maker never had a win to take.
+  // It was blocked in time. Its maker never had a win to take, and its blocker had none just then.
   | blocked
+  // Its maker never had a win to take, but its blocker could have won instead.
+  | needlessly_blocked(win: Square)
   // It was blocked, but its maker passed up a win at this move.
   | spared(move: Int, win: Square)
 
@@ -39,7 +41,7 @@ pub data TurningPoint { move: Int, maker: Side, threat: Threat, fate: Fate }
 pub fn TurningPoint.threats(self) -> List<Threat> {
   match @fate {
     :doubled(second) | :beatable(second, _) => [@threat, second]
-    :missed | :blocked | :spared(_, _) => [@threat]
+    :missed | :blocked | :needlessly_blocked(_) | :spared(_, _) => [@threat]
   }
 }
 
@@ -67,7 +69,12 @@ pub spec fn is_true_of(point: TurningPoint, game: Game) -> Bool {
         and is_threat(second, point.maker, before)
         and second.gap != gap
         and could_have_won(game, game.mover(point.move), point.move, win)
-      :blocked => blocked_there and never_had_a_win(game, point.maker)
+      :blocked => blocked_there
+        and never_had_a_win(game, point.maker)
+        and every square: Square { not before.wins_with(game.mover(point.move), square) }
+      :needlessly_blocked(win) => blocked_there
+        and never_had_a_win(game, point.maker)
+        and could_have_won(game, game.mover(point.move), point.move, win)
       :spared(move, win) => blocked_there and could_have_won(game, point.maker, move, win)
     }
 }
@@ -109,6 +116,19 @@ pub proof fn a_timely_block_is_no_gaffe(game: Game, point: TurningPoint) {
   require is_true_of(point, game) and point.fate == :blocked
   claim not judge(game.position_after(point.move), game.mover(point.move), game.moves[point.move])
     .is_gaffe()
+
+  before = game.position_after(point.move)
+  side = game.mover(point.move)
+  gap = point.threat.gap
+  prove point.maker == side.other()
+  prove before.wins_with(side.other(), gap)
+
+  // Any other move loses, so there was nothing better to do.
+  prove every square: Square {
+    if before.is_free(square) and square != gap { not foresight.is_safe(before, side, square) }
+  } by {
+    foresight.only_a_block_is_safe(before, side, gap, square)
+  }
 }
 
 fn last_chance(game: Game) -> TurningPoint? {
@@ -163,9 +183,12 @@ fn fate_of_pair(position: Position, maker: Side, first: Threat, second: Threat) 
   :doubled(second)
 }
 
-fn fate_of_block(game: Game, maker: Side) -> Fate {
+fn fate_of_block(game: Game, maker: Side, before: Position) -> Fate {
   claim match result {
     :blocked => never_had_a_win(game, maker)
+      and every square: Square { not before.wins_with(maker.other(), square) }
+    :needlessly_blocked(win) =>
+      never_had_a_win(game, maker) and before.wins_with(maker.other(), win)
     :spared(move, win) => could_have_won(game, maker, move, win)
     else => false
   }
@@ -176,7 +199,7 @@ fn fate_of_block(game: Game, maker: Side) -> Fate {
     }
   }
 
-  :blocked
+  if way_to_win(before, maker.other()) is some(win) { :needlessly_blocked(win) } else { :blocked }
 }
 
 fn way_to_win(position: Position, side: Side) -> Square? {
@@ -202,9 +225,9 @@ fn closest_call(game: Game) -> TurningPoint? {
     }
 
     maker = game.mover(move).other()
-    if threats_by(maker, game.position_after(move)).first_where(it => it.gap == square)
-        is some(threat) {
-      blocks.push(TurningPoint { move, maker, threat, fate: fate_of_block(game, maker) })
+    before = game.position_after(move)
+    if threats_by(maker, before).first_where(it => it.gap == square) is some(threat) {
+      blocks.push(TurningPoint { move, maker, threat, fate: fate_of_block(game, maker, before) })
     }
   }
 

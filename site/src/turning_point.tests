@@ -80,7 +80,7 @@ fn check_story(game: Game, outcome: Outcome) {
 
   gaps = position.free_squares().count(square => position.wins_with(point.maker, square))
   match point.fate {
-    :blocked | :spared(_, _) =>
+    :blocked | :needlessly_blocked(_) | :spared(_, _) =>
       expect outcome == :drawn and game.moves[point.move] == point.threat.gap
     :missed => expect outcome == :won(point.maker) and gaps == 1
     :doubled(second) | :beatable(second, _) => {
