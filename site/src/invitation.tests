@@ -81,6 +81,13 @@ test "the first move can be given away, and taken back" {
   }
 }
 
+test "the dialog says when the consul can be beaten" {
+  tab = open_summit()
+  tab.click("New summit")
+  expect tab.texts(css(".choice:has([aria-label='The Consul']) small"))
+    == ["Blocks threats and lays traps. Can be beaten if you speak first."]
+}
+
 test "on a phone, held either way, the whole dialog is in view" {
   (width, height) = each((360, 640), (844, 390))
   tab = open_on_phone(7, width, height)

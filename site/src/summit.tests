@@ -114,6 +114,12 @@ test "the rank that was invited is the one that plays, to the end of every game"
   for (position, square) in replies { expect could_choose(rank, position, square) }
 }
 
+test "when the consul opens, six games beat it in summit 7, and none does in some others" {
+  (number, wins) = each((7, 6), (4196, 0), (5807, 0), (7430, 0))
+  games = endings(Summit(Deal(number), :computer(:consul), :red, :cards))
+  expect games.count(game => game.position.has_won(:blue)) == wins
+}
+
 // There are at most nine choices, so nine lucks reach them all.
 fn could_choose(rank: Rank, position: Position, square: Square) -> Bool {
   squares.any(luck => rival.choose(rank, position, :red, luck) == square)
