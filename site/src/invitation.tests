@@ -1,6 +1,8 @@
 import test_tabs { css, open_tab, wait }
 
 import ./helpers { headline, lose, open_on_phone, open_summit, play_card, swap_to }
+import ./rival { Rank }
+import ./summit { count_unwinnable_summits }
 
 with test_tabs
 
@@ -86,6 +88,16 @@ test "the dialog says when the consul can be beaten" {
   tab.click("New summit")
   expect tab.texts(css(".choice:has([aria-label='The Consul']) small"))
     == ["Blocks threats and lays traps. Can be beaten if you speak first."]
+}
+
+test "a rival can be beaten in every summit, except as its reputation warns" {
+  set_time_limit(120s)
+
+  (rank, opener) = (Rank.all[each(0..Rank.all.size)], each(Side.blue, Side.red))
+  words = reputation(:computer(rank))
+  is_warned =
+    words.contains("Never loses") or (opener == :red and words.contains("if you speak first"))
+  if not is_warned { expect count_unwinnable_summits(rank, opener) == 0 }
 }
 
 test "on a phone, held either way, the whole dialog is in view" {

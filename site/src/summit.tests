@@ -114,6 +114,30 @@ test "the rank that was invited is the one that plays, to the end of every game"
   for (position, square) in replies { expect could_choose(rank, position, square) }
 }
 
+// Whether some play wins from here, against the replies that the computer really makes.
+fn can_be_won(start: Summit) -> Bool {
+  var summit = start
+  summit.let_rival_move()
+  if summit.game.is_over() { return summit.game.position.has_won(:blue) }
+
+  summit.game.position.free_squares().any(square => {
+    var next = copy summit
+    next.pick(square) and can_be_won(next)
+  })
+}
+
+pub fn count_unwinnable_summits(rank: Rank, opener: Side) -> Int {
+  List
+    .filled_by(deal.last_number, i => i + 1)
+    .count(number => not can_be_won(Summit(Deal(number), :computer(rank), opener, :cards)))
+}
+
+test "when the consul opens, it can be beaten in about two thirds of the summits" {
+  set_time_limit(120s)
+
+  expect count_unwinnable_summits(:consul, :red) == 3314
+}
+
 test "when the consul opens, six games beat it in summit 7, and none does in some others" {
   (number, wins) = each((7, 6), (4196, 0), (5807, 0), (7430, 0))
   games = endings(Summit(Deal(number), :computer(:consul), :red, :cards))
