@@ -10,15 +10,6 @@ bracing and unhurried is Ambrosia Way!"
 
 It's written in Stet, whose pages are experimental. This one has only been tried in Chromium.
 
-## Questions for the owner
-
-- **Should the Ambassador take over a game that's already lost?** It doesn't. The ticket offers all
-  three ranks at any of a person's moves, but it doesn't mention the rule that the Ambassador never
-  loses, which the New summit dialog promises. Where the player has a sure win, both can't hold, so
-  the rule was kept. That's move 3 of the ticket's lost game, and in a win, every move after the
-  rival's last gaffe. If it should play on there, the promise would have to become "never loses a
-  game that could be saved".
-
 ## Playing
 
 - Click a card or a road to claim it, or use Tab and Enter.
@@ -31,6 +22,9 @@ It's written in Stet, whose pages are experimental. This one has only been tried
   same screen, which changes boards after each move. Whichever friend opens gets the board that's
   showing. During the reveal, that means the one on the table. The dialog starts on the rival who's
   now at the table.
+- A summit fixes its rivals' replies. The Attaché can be beaten in every summit, whoever opens. The
+  Consul can be beaten in every summit that the player opens, but in only about two thirds of the
+  others. The Ambassador never loses.
 - The page's address is a link to the boards that are on it. Nothing is saved, so a reload starts
   those boards afresh against the Consul, as a first attempt.
 - On a phone, down to 360 by 640 or 844 by 390, the board, its words and its controls are on the
@@ -141,7 +135,8 @@ its own work, and would panic rather than use a bad pair. The checks are proved,
 - All 9,999 summits pass both checks, no two have the same boards, and each one's map is one of the
   20 in the atlas. On all of those, each road runs through its own towns and clear of the others.
 - In all 4,520 positions that it can face, each rank chooses as a plain model does. So the Attaché
-  never notices a threat, the Consul lays traps, and both can be beaten.
+  never notices a threat, and the Consul lays traps.
+- Who can be beaten, and where, is tried in all 9,999 summits, with each one's own replies.
 - Every move from every position, whoever opened, is also judged as a plain model judges it.
 - Finding the reveal's threat doesn't panic in any of the 510,336 games, and it's checked in each.
   So is the sentence about the block, in each of the 92,160 draws.

@@ -17,7 +17,7 @@ fn title(opponent: Opponent) -> Text {
 fn reputation(opponent: Opponent) -> Text {
   match opponent {
     :computer(:attache) => "Takes a win, but never notices a threat."
-    :computer(:consul) => "Blocks threats and lays traps, but falls for them too."
+    :computer(:consul) => "Blocks threats and lays traps. Can be beaten if you speak first."
     :computer(:ambassador) => "Never loses. A draw is an honor."
     :friend => "Share this screen, with a board each. You are Blue."
   }
