@@ -2,7 +2,8 @@ import test_tabs { BrowserTab, css, open_tab, wait }
 
 import ./deal { Deal }
 import ./helpers {
-  draw, headline, lose, open_on_phone, open_summit, play_card, swap_to, turn_to_chapter, win,
+  draw, headline, lose, named_screens, open_on_phone, open_summit, play_card, swap_to,
+  turn_to_chapter, win,
 }
 
 with test_tabs
@@ -106,7 +107,7 @@ test "the page fits a phone, with the story's words and picture both in view" {
 // All but the minutes is on the screen, nothing covers the board, and it's big enough to read.
 fn expect_to_fit(tab: BrowserTab, width: Int, height: Int) {
   board = tab.bounding_box(css(".stage"))
-  expect board.width >= 340.0 and board.height >= 340.0
+  expect board.width >= 340.0 and board.height >= 340.0 and board.height.is_near(board.width, 0.5)
 
   parts = tab.bounding_boxes(
     css(
@@ -174,6 +175,31 @@ test "on a phone, the debrief fits with a long verdict and the ambassador's refu
   tab.click("Move 5")
   tab.type("Rival", "Ambassador")
   expect tab.has_text(css(".bubble"), "would have won at once") and tab.is_visible(css(".refusal"))
+  expect_to_fit(tab, width, height)
+}
+
+test "on folding phones and tablets too, a loss fits from its first move to the refusal" {
+  set_time_limit(120s)
+
+  (width, height) = named_screens[each(0..named_screens.size)]
+  tab = open_on_phone(7, width, height)
+  tab.set_frame_rate(2)
+  for subject in ["parrot", "railway", "coffee"] {
+    expect_to_fit(tab, width, height)
+    play_card(tab, subject)
+  }
+
+  expect_to_fit(tab, width, height)
+  tab.click("Reveal what happened")
+  for chapter in 1..=5 {
+    turn_to_chapter(tab, chapter)
+    expect_to_fit(tab, width, height)
+  }
+
+  tab.click("Go over the game")
+  expect_to_fit(tab, width, height)
+  tab.type("Rival", "Ambassador")
+  expect headline(tab) == "Move 3, by you" and tab.is_visible(css(".refusal"))
   expect_to_fit(tab, width, height)
 }
 

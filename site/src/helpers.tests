@@ -19,6 +19,12 @@ pub fn open_on_phone(number: Int, width: Int, height: Int) -> BrowserTab {
   tab
 }
 
+// Screens on which the board once ran off, and then some on which it never did.
+pub const named_screens: List<(Int, Int)> = [
+  (414, 640), (412, 660), (540, 720), (673, 841), (768, 1024), (720, 540), (360, 640), (844, 390),
+  (1280, 800),
+]
+
 // Claims a card, and waits for the reply.
 pub fn play_card(tab: BrowserTab, subject: Str) {
   tab.click(css(".card-piece", showing: subject))

@@ -1,6 +1,6 @@
-import test_tabs { css, open_tab, wait }
+import test_tabs { BrowserTab, css, open_tab, wait }
 
-import ./helpers { headline, lose, open_on_phone, open_summit, play_card, swap_to }
+import ./helpers { headline, lose, named_screens, open_on_phone, open_summit, play_card, swap_to }
 import ./rival { Rank }
 import ./summit { count_unwinnable_summits }
 
@@ -100,13 +100,16 @@ test "a rival can be beaten in every summit, except as its reputation warns" {
   if not is_warned { expect count_unwinnable_summits(rank, opener) == 0 }
 }
 
-test "on a phone, held either way, the whole dialog is in view" {
-  (width, height) = each((360, 640), (844, 390))
+test "on phones and tablets, held either way, the whole dialog is in view" {
+  (width, height) = named_screens[each(0..named_screens.size)]
   tab = open_on_phone(7, width, height)
   lose(tab)
   tab.click("Go over the game")
   tab.click("New summit")
+  expect_dialog_to_fit(tab, width, height)
+}
 
+fn expect_dialog_to_fit(tab: BrowserTab, width: Int, height: Int) {
   frame = tab.bounding_box(css("dialog"))
   expect frame.x >= 0.0 and frame.x + frame.width <= F64(width)
   expect frame.y >= 0.0 and frame.y + frame.height <= F64(height)
