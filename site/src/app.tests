@@ -2,8 +2,8 @@ import test_tabs { BrowserTab, css, open_tab, wait }
 
 import ./deal { Deal }
 import ./helpers {
-  draw, headline, lose, named_screens, open_on_phone, open_summit, play_card, swap_to,
-  turn_to_chapter, win,
+  draw, headline, lose, named_screens, open_on_phone, open_summit, play_card, promised_screens,
+  swap_to, turn_to_chapter, win,
 }
 
 with test_tabs
@@ -156,7 +156,31 @@ test "on a phone, held either way, the board and its words and controls are all 
   expect not tab.overflows_horizontally(css("html"))
 }
 
-test "on a phone, the debrief fits with a long verdict and the ambassador's refusal" {
+fn expect_to_fit_everywhere(tab: BrowserTab) {
+  for (width, height) in promised_screens() {
+    tab.resize(width, height)
+    expect_to_fit(tab, width, height)
+  }
+}
+
+test "on every screen, play fits, and so do a result and a long chapter" {
+  set_time_limit(120s)
+
+  stop = each("play", "result", "chapter")
+  tab = open_on_phone(2, 360, 640)
+  cards = Deal(2).boards.cards
+  for square in [1, 2] { play_card(tab, cards[square].subject.name) }
+  if stop != "play" { play_card(tab, cards[3].subject.name) }
+  swap_to(tab, "Compliments")
+  if stop == "chapter" {
+    tab.click("Reveal what happened")
+    turn_to_chapter(tab, 3)
+  }
+
+  expect_to_fit_everywhere(tab)
+}
+
+test "on every screen, the debrief fits with a long verdict and the ambassador's refusal" {
   set_time_limit(120s)
 
   (width, height) = each((360, 640), (844, 390))
@@ -176,6 +200,7 @@ test "on a phone, the debrief fits with a long verdict and the ambassador's refu
   tab.type("Rival", "Ambassador")
   expect tab.has_text(css(".bubble"), "would have won at once") and tab.is_visible(css(".refusal"))
   expect_to_fit(tab, width, height)
+  expect_to_fit_everywhere(tab)
 }
 
 test "on folding phones and tablets too, a loss fits from its first move to the refusal" {

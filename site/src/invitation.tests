@@ -1,6 +1,8 @@
 import test_tabs { BrowserTab, css, open_tab, wait }
 
-import ./helpers { headline, lose, named_screens, open_on_phone, open_summit, play_card, swap_to }
+import ./helpers {
+  headline, lose, named_screens, open_on_phone, open_summit, play_card, promised_screens, swap_to,
+}
 import ./rival { Rank }
 import ./summit { count_unwinnable_summits }
 
@@ -107,6 +109,17 @@ test "on phones and tablets, held either way, the whole dialog is in view" {
   tab.click("Go over the game")
   tab.click("New summit")
   expect_dialog_to_fit(tab, width, height)
+}
+
+test "on every screen, the whole dialog is in view" {
+  set_time_limit(120s)
+
+  tab = open_on_phone(7, 360, 640)
+  tab.click("New summit")
+  for (width, height) in promised_screens() {
+    tab.resize(width, height)
+    expect_dialog_to_fit(tab, width, height)
+  }
 }
 
 fn expect_dialog_to_fit(tab: BrowserTab, width: Int, height: Int) {
