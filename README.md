@@ -27,9 +27,10 @@ It's written in Stet, whose pages are experimental. This one has only been tried
   others. The Ambassador never loses.
 - The page's address is a link to the boards that are on it. Nothing is saved, so a reload starts
   those boards afresh against the Consul, as a first attempt.
-- On a phone, down to 360 by 640 or 844 by 390, the board, its words and its controls are on the
-  screen together, and so is the whole New summit dialog. Only the minutes may need scrolling, and
-  choosing a move there scrolls back up.
+- On any screen that's at least as wide and as tall as one of 360 by 640, 720 by 540 and 844 by 390,
+  the board, its words and its controls are on the screen together, and so is the whole New summit
+  dialog. The board is square, and at least 340 pixels across. Only the minutes may need scrolling,
+  and choosing a move there scrolls back up.
 
 ### Going over a game
 
@@ -148,9 +149,9 @@ its own work, and would panic rather than use a bad pair. The checks are proved,
 - The story's sentences name the right envoy and pieces, in generated games with swaps at any move.
   So do the debrief's, in each view. The story names the right rival wherever another takes over.
 - The grid can't be chosen until the reveal has shown it, and its gold line is clear of the names.
-- Play, the reveal and the debrief fit at 360 by 640 and 844 by 390, in three games, and so does the New
-  summit dialog. That's in the Liberation fonts. Upright, there's room for only about two more lines
-  in a wider one, or one while the Ambassador's refusal shows.
+- Play, the reveal, the debrief and the New summit dialog fit on about 200 screens, which include the
+  edges of each layout. That's in the Liberation fonts. Where the words are above the board, there
+  may be room for only two more lines in a wider one, or one while the Ambassador's refusal shows.
 
 ## The code
 

@@ -78,7 +78,7 @@ p, h1, h2, h3 { margin: 0; }
 .table { grid-area: table; }
 .table [role="tablist"] { container: tabs / inline-size; gap: 0; margin-bottom: 0.6rem; }
 .table [role="tab"] { position: relative; flex: 1; justify-content: center; gap: 0.3em; padding-inline: 0; font-size: 1.05rem; }
-.table [role="tabpanel"] { margin: 0; padding: 0; }
+.table [role="tabpanel"] { width: min(100%, var(--board-size)); margin: 0 auto; padding: 0; }
 
 /* Beside the board, the notes scroll rather than make the page any taller. */
 .notes { grid-area: notes; display: flex; flex-direction: column; gap: 1rem; min-height: 16rem; contain: size; }
@@ -87,6 +87,10 @@ p, h1, h2, h3 { margin: 0; }
 
 @media (max-width: 800px) {
   .summit {
+    /* The board leaves this much of the height for the words and controls, at their longest. */
+    --room-for-words: 30rem;
+    --board-size: max(340px, 100svh - var(--room-for-words));
+
     grid-template: "masthead" "briefing" "table" "notes" / minmax(0, 40rem);
     gap: 0.75rem;
     padding: 0.9rem 0.6rem 2rem;
@@ -99,9 +103,11 @@ p, h1, h2, h3 { margin: 0; }
   .summit:has(.narration, .debriefing) .masthead p { display: none; }
 }
 
-/* On a phone, held either way, all but the minutes has to fit on the screen. */
-@media (max-width: 500px), (max-height: 500px) {
+/* All but the minutes has to fit on the screen, so a small one gets smaller words and controls. */
+@media (max-width: 500px), (max-height: 500px),
+  (max-width: 800px) and (max-height: 1000px), (max-width: 1000px) and (max-height: 780px) {
   .summit {
+    --room-for-words: 18.5rem;
     --words-height: 7.5rem;
     --words-gap: 0.25rem;
     --words-size: 0.875rem;
@@ -132,12 +138,17 @@ p, h1, h2, h3 { margin: 0; }
   .notes { gap: 0.5rem; min-height: 0; }
 }
 
+/* A scroll bar that takes up room gets it from the margins, and not from the smallest board. */
+@media (360px <= width <= 500px) {
+  .summit { padding-inline: min(0.5rem, (100% - 340px) / 2); }
+}
+
 @media (max-width: 500px) and (max-height: 700px), (max-height: 500px) {
   .masthead p { display: none; }
 }
 
-/* Held sideways, the board has the whole height, and its tabs go beside it. */
-@media (max-height: 500px) and (min-width: 600px) {
+/* Held sideways, the board can have the whole height, and its tabs go beside it. */
+@media (max-height: 500px) and (min-width: 600px), (max-height: 680px) and (700px <= width <= 800px) {
   .summit {
     --board-size: min(100dvh - 0.8rem, 50vw);
 

@@ -183,8 +183,7 @@ test "on every screen, play fits, and so do a result and a long chapter" {
 test "on every screen, the debrief fits with a long verdict and the ambassador's refusal" {
   set_time_limit(120s)
 
-  (width, height) = each((360, 640), (844, 390))
-  tab = open_on_phone(1, width, height)
+  tab = open_on_phone(1, 360, 640)
   cards = Deal(1).boards.cards
   for square in [4, 3, 1, 2, 8] { play_card(tab, cards[square].subject.name) }
   tab.click("Go over the game")
@@ -199,7 +198,6 @@ test "on every screen, the debrief fits with a long verdict and the ambassador's
   tab.click("Move 5")
   tab.type("Rival", "Ambassador")
   expect tab.has_text(css(".bubble"), "would have won at once") and tab.is_visible(css(".refusal"))
-  expect_to_fit(tab, width, height)
   expect_to_fit_everywhere(tab)
 }
 

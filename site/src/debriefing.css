@@ -11,7 +11,9 @@
 .ways-out select { flex: 1 1 4.5rem; min-width: 0; max-width: max-content; text-overflow: ellipsis; }
 .refusal { color: var(--muted-foreground); font-style: italic; }
 
-@media (max-width: 500px), (max-height: 500px) {
+/* These are the screens on which style.css makes the controls smaller. */
+@media (max-width: 500px), (max-height: 500px),
+  (max-width: 800px) and (max-height: 1000px), (max-width: 1000px) and (max-height: 780px) {
   .ways-out .primary { padding-inline: 0.35rem; }
   .ways-out .ghost { padding-inline: 0.1rem; }
   .ways-out select { height: 2rem; min-height: 0; padding: 0 1.6rem 0 0.3rem; font-size: 0.875rem; }

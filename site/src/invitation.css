@@ -15,8 +15,8 @@ fieldset { display: grid; gap: 0.4rem; }
 .choice:has(:checked) { border-color: var(--primary-text); background: color-mix(in srgb, var(--primary) 10%, transparent); }
 small { display: block; color: var(--muted-foreground); }
 
-/* On a phone, held either way, the whole dialog has to fit on the screen. */
-@media (max-width: 500px), (max-height: 500px) {
+/* The whole dialog has to fit on the screen, even a narrow or a low one. */
+@media (max-width: 500px), (max-height: 680px) {
   :global(dialog):has(.rivals) { padding: 0.9rem; }
   form { gap: 0.6rem; }
   legend { margin: 0; padding: 0 0 0.2rem; }
@@ -25,7 +25,7 @@ small { display: block; color: var(--muted-foreground); }
 }
 
 /* Held sideways, it has width to spare. */
-@media (max-height: 500px) and (min-width: 600px) {
+@media (max-height: 600px) and (min-width: 600px) {
   :global(dialog):has(.rivals) { width: 46rem; }
   form, .rivals { display: grid; grid-template-columns: 1fr 1fr; column-gap: 0.4rem; }
   h2, .rivals { grid-column: 1 / -1; }
