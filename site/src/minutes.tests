@@ -1,8 +1,10 @@
-import test_tabs { css }
+import test_tabs { BrowserTab, css }
 
 import ./deal { Deal }
 import ./grid { Square }
-import ./helpers { go_over_a_loss, headline, number_of, open_summit, play_card, play_road, swap_to }
+import ./helpers {
+  go_over_a_loss, headline, number_of, open_on_phone, open_summit, play_card, play_road, swap_to,
+}
 
 with test_tabs
 
@@ -110,4 +112,24 @@ test "a move can be chosen in the minutes, by pointer or key" {
   tab.press_in("Move 2", each("enter", "space"))
   expect headline(tab) == "Move 2, by the Consul" and tab.is_focused("Move 2")
   expect tab.texts(css(".minutes [aria-current=step]")) == ["Move 2"]
+}
+
+const newest = ".minutes li:first-child"
+
+// All of the newest entry is inside the minutes, and on the screen.
+fn expect_newest_to_show(tab: BrowserTab, height: Int) {
+  (minutes, entry) = (tab.bounding_box(css(".minutes")), tab.bounding_box(css(newest)))
+  expect entry.y >= max(minutes.y, 0.0)
+  expect entry.y + entry.height <= min(minutes.y + minutes.height, F64(height))
+}
+
+test "an upright tablet shows the newest move whole, as said and as heard" {
+  (width, height) = each((820, 1180), (834, 1194))
+  tab = open_on_phone(7, width, height)
+  for subject in ["parrot", "castle"] { play_card(tab, subject) }
+  expect tab.texts(css("{newest} q")) == [
+    "How shapely, restful and nimble is Halcyon Drive!",
+    "Your weather is lumpy, dull and wobbly.",
+  ]
+  expect_newest_to_show(tab, height)
 }
