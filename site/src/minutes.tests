@@ -3,7 +3,8 @@ import test_tabs { BrowserTab, css }
 import ./deal { Deal }
 import ./grid { Square }
 import ./helpers {
-  go_over_a_loss, headline, number_of, open_on_phone, open_summit, play_card, play_road, swap_to,
+  go_over_a_loss, headline, number_of, open_on_phone, open_summit, play_card, play_road,
+  promised_screens, swap_to,
 }
 
 with test_tabs
@@ -132,4 +133,33 @@ test "an upright tablet shows the newest move whole, as said and as heard" {
     "Your weather is lumpy, dull and wobbly.",
   ]
   expect_newest_to_show(tab, height)
+}
+
+test "beside the board, the minutes show the newest move whole, and use the free height" {
+  set_time_limit(120s)
+
+  // This summit's middle square has one of the longest entries. Whoever takes it here moves last.
+  is_over = each(false, true)
+  tab = open_on_phone(672, 1280, 800)
+  cards = Deal(672).boards.cards
+  for square in [0, 1, 5] { play_card(tab, cards[square].subject.name) }
+  if is_over {
+    play_card(tab, cards[7].subject.name)
+  } else {
+    tab.click(css(".card-piece", showing: cards[4].subject.name))
+  }
+
+  for (width, height) in promised_screens() {
+    tab.resize(width, height)
+    [board, minutes, oldest] = tab.bounding_boxes(css(".stage, .minutes, .minutes li:last-child"))
+      else panic("a part is missing")
+    if minutes.x < board.x + board.width { continue }
+
+    expect_newest_to_show(tab, height)
+
+    // They don't scroll until they've reached the page's bottom margin.
+    expect minutes.y + minutes.height >= min(oldest.y + oldest.height, F64(height) - 24.0)
+  }
+
+  expect tab.has_text(css(newest), "Your weather is late, costly, ancient and smelly.")
 }
