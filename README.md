@@ -31,6 +31,8 @@ It's written in Stet, whose pages are experimental. This one has only been tried
   the board, its words and its controls are on the screen together, and so is the whole New summit
   dialog. The board is square, and at least 340 pixels across. Only the minutes may need scrolling,
   and choosing a move there scrolls back up.
+- Where the minutes are beside the board on such a screen, play shows the newest move whole, as said
+  and as heard. They use the free height before they scroll.
 
 ### Going over a game
 
@@ -152,6 +154,7 @@ its own work, and would panic rather than use a bad pair. The checks are proved,
 - Play, the reveal, the debrief and the New summit dialog fit on about 200 screens, which include the
   edges of each layout. That's in the Liberation fonts. Where the words are above the board, there
   may be room for only two more lines in a wider one, or one while the Ambassador's refusal shows.
+- On those screens, the minutes beside the board have room for one of the longest entries.
 
 ## The code
 

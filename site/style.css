@@ -57,8 +57,9 @@ p, h1, h2, h3 { margin: 0; }
     "table masthead" auto
     "table briefing" auto
     "table notes" minmax(0, 1fr) / var(--board-size) minmax(0, 27rem);
-  justify-content: center;
+  place-content: start center;
   gap: 1rem 2.25rem;
+  min-height: 100dvh;
   padding: 1.25rem 1.5rem;
 }
 
@@ -80,7 +81,7 @@ p, h1, h2, h3 { margin: 0; }
 .table [role="tab"] { position: relative; flex: 1; justify-content: center; gap: 0.3em; padding-inline: 0; font-size: 1.05rem; }
 .table [role="tabpanel"] { width: min(100%, var(--board-size)); margin: 0 auto; padding: 0; }
 
-/* Beside the board, the notes scroll rather than make the page any taller. */
+/* Beside the board, the notes have the rest of the screen, and scroll rather than outgrow it. */
 .notes { grid-area: notes; display: flex; flex-direction: column; gap: 1rem; min-height: 16rem; contain: size; }
 
 @keyframes arrive { from { opacity: 0; translate: 0 -0.4rem; } }
