@@ -1,9 +1,9 @@
-import test_tabs { BrowserTab, css }
+import test_tabs { BrowserTab, css, wait }
 
 import ./deal { Deal }
 import ./grid { Square }
 import ./helpers {
-  go_over_a_loss, headline, number_of, open_on_phone, open_summit, play_card, play_road,
+  draw, go_over_a_loss, headline, number_of, open_on_phone, open_summit, play_card, play_road,
   promised_screens, swap_to,
 }
 
@@ -162,4 +162,57 @@ test "beside the board, the minutes show the newest move whole, and use the free
   }
 
   expect tab.has_text(css(newest), "Your weather is late, costly, ancient and smelly.")
+}
+
+// Where the minutes are below the board, this scrolls the page.
+fn scroll_to_oldest(tab: BrowserTab) { tab.scroll_by(css(".minutes ol"), 0.0, 5000.0) }
+
+fn expect_to_show(tab: BrowserTab, height: Int, words: Str) {
+  expect tab.has_text(css(newest), words)
+  expect_newest_to_show(tab, height)
+  expect_board_to_show(tab, height)
+}
+
+fn expect_board_to_show(tab: BrowserTab, height: Int) {
+  board = tab.bounding_box(css(".stage"))
+  expect board.y >= 0.0 and board.y + board.height <= F64(height)
+}
+
+test "trying again brings the minutes back to their newest entry, and they follow the attempt" {
+  (width, height) = each((844, 390), (1024, 768), (820, 1180))
+  tab = open_on_phone(7, width, height)
+  draw(tab)
+  tab.click("Go over the game")
+  scroll_to_oldest(tab)
+  tab.click("Move 5")
+  tab.click("Try again from here")
+  expect_to_show(tab, height, "Your weather is lumpy, dull and wobbly.")
+  tab.click(css(".card-piece", showing: "garden"))
+  expect_to_show(tab, height, "Your garden is late, dull and ancient.")
+  wait(2s)
+  expect_to_show(tab, height, "Your railway is loud and late.")
+}
+
+test "a move by either envoy brings back minutes that were scrolled during play" {
+  tab = open_on_phone(7, 844, 390)
+  for subject in ["parrot", "castle", "garden"] { play_card(tab, subject) }
+  scroll_to_oldest(tab)
+  expect tab.bounding_box(css(newest)).y < 0.0
+  tab.click(css(".card-piece", showing: "navy"))
+  expect_to_show(tab, 390, "Your navy is damp, ancient and wobbly.")
+  scroll_to_oldest(tab)
+  wait(2s)
+  expect_to_show(tab, 390, "Your speech is loud, dull, smelly and damp.")
+}
+
+test "on an upright phone, new moves never scroll the page" {
+  tab = open_on_phone(7, 360, 640)
+  title = tab.bounding_box(css("h1"))
+  for subject in ["parrot", "castle", "garden", "navy"] {
+    tab.click(css(".card-piece", showing: subject))
+    expect_board_to_show(tab, 640)
+    wait(2s)
+    expect_board_to_show(tab, 640)
+    expect tab.bounding_box(css("h1")) == title
+  }
 }
