@@ -1,3 +1,4 @@
+import random { Rng }
 import test_tabs { BrowserTab, css, wait }
 
 import ./deal { Deal }
@@ -214,5 +215,62 @@ test "on an upright phone, new moves never scroll the page" {
     wait(2s)
     expect_board_to_show(tab, 640)
     expect tab.bounding_box(css("h1")) == title
+  }
+}
+
+test "below the board, a reply brings back a page that was scrolled past the newest entry" {
+  tab = open_on_phone(7, 360, 640)
+  for subject in ["parrot", "castle", "garden"] { play_card(tab, subject) }
+  tab.click(css(".card-piece", showing: "navy"))
+  scroll_to_oldest(tab)
+  expect tab.bounding_box(css(newest)).y < 0.0
+  wait(2s)
+  expect_to_show(tab, 640, "Your speech is loud, dull, smelly and damp.")
+}
+
+// Scrolls at random, and takes a step after which the newest entry has to begin in sight. The page
+// may only have moved toward the board.
+fn expect_to_return(tab: BrowserTab, edit rng: Rng, height: Int, step: fn()) {
+  if tab.count(css(newest)) > 0 {
+    tab.scroll_by(css(".minutes ol"), 0.0, F64(rng.between(50, 1200)))
+  }
+
+  before = tab.bounding_box(css("h1"))
+  step()
+  expect tab.bounding_box(css("h1")).y >= before.y or tab.bounding_box(css(".stage")).y >= 0.0
+  if tab.count(css(newest)) > 0 {
+    top = max(tab.bounding_box(css(".minutes")).y, 0.0)
+    expect top <= tab.bounding_box(css(newest)).y < F64(height)
+  }
+}
+
+test "however the minutes are scrolled, each move and each attempt brings the newest into sight" {
+  set_time_limit(120s)
+
+  (width, height) = each((360, 640), (720, 540), (844, 390), (1024, 768))
+  (rival, opener) =
+    each(("The Ambassador", "You"), ("The Consul", "Your rival"), ("A friend", "You"))
+  var rng = random.new(width)
+  tab = open_on_phone(7, width, height)
+  tab.set_frame_rate(2)
+  for label in ["New summit", rival, opener, "Begin"] { tab.click(label) }
+
+  for _ in 0..2 {
+    while not tab.is_visible("Go over the game") {
+      if headline(tab).ends_with("thinking…") {
+        expect_to_return(tab, edit rng, height, () => wait(2s))
+        continue
+      }
+
+      swap_to(tab, "Complaints")
+      free = tab.texts(css(".open .subject"))
+      card = css(".card-piece", showing: free[rng.below(free.size)])
+      expect_to_return(tab, edit rng, height, () => tab.click(card))
+      if rival == "A friend" { wait(2s) }
+    }
+
+    tab.click("Go over the game")
+    tab.click("Move {if opener == "You" { 5 } else { 4 }}")
+    expect_to_return(tab, edit rng, height, () => tab.click("Try again from here"))
   }
 }
