@@ -33,6 +33,9 @@ It's written in Stet, whose pages are experimental. This one has only been tried
   and choosing a move there scrolls back up.
 - Where the minutes are beside the board on such a screen, play shows the newest move whole, as said
   and as heard. They use the free height before they scroll.
+- Each new move, and trying again, brings the minutes back to their newest entry. That never scrolls
+  the page away from the board. If the minutes are below the board, and the page has been scrolled
+  past their newest entry, it goes back up to the board, which has that entry under it.
 
 ### Going over a game
 
@@ -155,6 +158,7 @@ its own work, and would panic rather than use a bad pair. The checks are proved,
   edges of each layout. That's in the Liberation fonts. Where the words are above the board, there
   may be room for only two more lines in a wider one, or one while the Ambassador's refusal shows.
 - On those screens, the minutes beside the board have room for one of the longest entries.
+- The minutes come back to their newest entry, in random games that are scrolled at random.
 
 ## The code
 

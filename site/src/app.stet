@@ -1,4 +1,5 @@
 import icons { Icon }
+import page
 import widgets/tabs
 
 import ./blend { Form, form_of }
@@ -46,6 +47,18 @@ view Page() {
     Window.scroll("html", 0, 0)
   }
 
+  // Trying again changes the number of moves, just as making one does.
+  task return_to_newest_move {
+    restart on session.current.game.moves.size
+
+    await next_draw()
+    Window.scroll("minutes", 0, 0)
+
+    // On a narrow screen, the minutes can scroll with the page. The newest is just under the table.
+    if not Window.matches_media("(max-width: 800px)") { return }
+    if page.rect("#minutes") is some(minutes) and minutes.y < 0.0 { Window.scroll_to("table") }
+  }
+
   <main class="summit">
     <header class="masthead">
       <h1>"Lost in " <em>"Polite"</em> " Translation"</h1>
@@ -68,7 +81,7 @@ view Page() {
         <Status/>
       }
     </section>
-    <div class="table">
+    <div id="table" class="table">
       if playback.chapter is none { <BoardTabs/> } else { <ChapterTabs/> }
       <tabs.Panel id="boards"><Table/></tabs.Panel>
     </div>

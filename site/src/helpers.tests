@@ -33,7 +33,9 @@ pub fn promised_screens() -> List<(Int, Int)> {
   heights = [390, 500, 501, 540, 600, 601, 640, 680, 681, 700, 701, 780, 781, 1000, 1001, 2160]
   var screens = widths.flat_map(width => heights.map(height => (width, height)))
   var rng = random.new(1)
-  for _ in 0..60 { screens.push((rng.between(360, 1400), rng.between(390, 1300))) }
+  for _ in 0..60 {
+    screens.push((rng.between(360, 1400), rng.between(390, 1300)))
+  }
 
   smallest = [(360, 640), (720, 540), (844, 390)]
   screens.filter(((width, height)) => smallest.any(least => width >= least.0 and height >= least.1))

@@ -11,7 +11,7 @@ pub view Minutes(summit: Summit, debrief: Debrief?, on.choose: Int) {
         "Nothing has been said yet. Take turns to claim one at a time, and the first envoy to hold a set of three wins."
       </p>
     }
-    <ol aria-live={if debrief is none { "polite" } else { "off" }} reversed>
+    <ol id="minutes" aria-live={if debrief is none { "polite" } else { "off" }} reversed>
       for move in reverse 0..summit.game.moves.size {
         <Entry summit={summit} move={move} debrief={debrief} on.choose={on.choose(move)}/>
       }
