@@ -2,8 +2,8 @@ import test_tabs { BrowserTab, css, open_tab, wait }
 
 import ./deal { Deal }
 import ./helpers {
-  draw, headline, lose, named_screens, open_on_phone, open_summit, play_card, promised_screens,
-  swap_to, turn_to_chapter, win,
+  draw, go_over_a_loss, headline, lose, named_screens, open_on_phone, open_summit, play_card,
+  promised_screens, swap_to, turn_to_chapter, win,
 }
 
 with test_tabs
@@ -224,6 +224,16 @@ test "on folding phones and tablets too, a loss fits from its first move to the 
   tab.type("Rival", "Ambassador")
   expect headline(tab) == "Move 3, by you" and tab.is_visible(css(".refusal"))
   expect_to_fit(tab, width, height)
+}
+
+test "in a narrow column beside the board, the choice of rival isn't cut short" {
+  tab = go_over_a_loss()
+  tab.resize(360, 640)
+  on_phone = tab.bounding_box("Rival").width
+  for (width, height) in [(700, 540), (720, 540), (801, 700)] {
+    tab.resize(width, height)
+    expect tab.bounding_box("Rival").width >= on_phone
+  }
 }
 
 test "nothing that's clicked or pressed at random breaks the page" {

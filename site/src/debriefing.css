@@ -11,6 +11,11 @@
 .ways-out select { flex: 1 1 4.5rem; min-width: 0; max-width: max-content; text-overflow: ellipsis; }
 .refusal { color: var(--muted-foreground); font-style: italic; }
 
+/* A small tablet's column can be narrower than a phone, but has the height for them to wrap. */
+@media (500px < width <= 1000px) and (height > 500px) {
+  .ways-out select { flex-basis: auto; }
+}
+
 /* These are the screens on which style.css makes the controls smaller. */
 @media (max-width: 500px), (max-height: 500px),
   (max-width: 800px) and (max-height: 1000px), (max-width: 1000px) and (max-height: 780px) {
