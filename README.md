@@ -155,8 +155,8 @@ its own work, and would panic rather than use a bad pair. The checks are proved,
   So do the debrief's, in each view. The story names the right rival wherever another takes over.
 - The grid can't be chosen until the reveal has shown it, and its gold line is clear of the names.
 - Play, the reveal, the debrief and the New summit dialog fit on about 200 screens, which include the
-  edges of each layout. That's in the Liberation fonts. Where the words are above the board, there
-  may be room for only two more lines in a wider one, or one while the Ambassador's refusal shows.
+  edges of each layout. That's in the Liberation fonts. Upright, there's room for only about two more
+  lines in a wider one, or one while the Ambassador's refusal shows.
 - On those screens, the minutes beside the board have room for one of the longest entries.
 - The minutes come back to their newest entry, in random games that are scrolled at random.
 

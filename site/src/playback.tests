@@ -91,6 +91,21 @@ test "both halves of a double threat are drawn on the cards, the map and the gri
   expect tab.texts(css(".tile.wanted .typed")) == ["railway", "weather"]
 }
 
+test "the story and the debrief agree about a block that threw a win away" {
+  tab = open_summit()
+  tab.set_frame_rate(5)
+  for subject in ["parrot", "speech", "garden", "coffee", "castle"] { play_card(tab, subject) }
+  tab.click("Reveal what happened")
+  turn_to_chapter(tab, 2)
+  expect tab.has_text(css(".bubble"), "You took it, but could have won instead, with the railway.")
+  expect tab.texts(css(".wanted .subject")) == ["coffee is"]
+  expect tab.texts(css(".tag")) == ["wobbly", "wobbly", "wobbly"]
+
+  turn_to_chapter(tab, 5)
+  tab.click("Go over the game")
+  expect tab.has_text(css(".bubble"), "You took the coffee, a gaffe that turned a win into a draw.")
+}
+
 test "the last chapter shows the whole game on the grid" {
   tab = watch_a_loss()
   turn_to_chapter(tab, 5)
