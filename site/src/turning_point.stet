@@ -120,8 +120,6 @@ pub proof fn a_timely_block_is_no_gaffe(game: Game, point: TurningPoint) {
   before = game.position_after(point.move)
   side = game.mover(point.move)
   gap = point.threat.gap
-  prove point.maker == side.other()
-  prove before.wins_with(side.other(), gap)
 
   // Any other move loses, so there was nothing better to do.
   prove every square: Square {
