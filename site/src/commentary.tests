@@ -1,15 +1,10 @@
 import ./blend { Form }
 import ./deal { Deal, Number }
-import ./grid { Side, squares }
-import ./story { named_in, play_out, played }
-import ./summit { Board, Opponent, Summit }
-
-// Two friends play summit 7, whose grid is drawn in helpers.tests.
-fn between_friends(moves: [Square]) -> Summit {
-  var summit = Summit(Deal(7), :friend, :blue, :cards)
-  for square in moves { expect summit.pick(square) }
-  summit
+import ./grid { Side }
+import ./sample_games {
+  Turn, against_the_consul, between_friends, draw_by_a_missed_win, named_in, play_out, usual_loss,
 }
+import ./summit { Board, Opponent, Summit }
 
 fn said_at(debrief: Debrief, number: Int) -> Text {
   var turned = copy debrief
@@ -22,7 +17,7 @@ fn gaffe_numbers(debrief: Debrief) -> List<Int> {
 }
 
 test "a loss opens at the move that lost it, and every move has its verdict" {
-  debrief = Debrief(played(:cards, [0, 1, 7]), :cards)
+  debrief = Debrief(against_the_consul(usual_loss), :cards)
   expect title(debrief) == "Move 3, by you" and gaffe_numbers(debrief) == [2, 3]
   expect List.filled_by(6, i => said_at(debrief, i + 1)) == [
     "You took the parrot, which was no gaffe. With perfect play, the prospect was still a draw.",
@@ -38,7 +33,7 @@ test "a loss opens at the move that lost it, and every move has its verdict" {
 }
 
 test "the map has the roads' names, and the grid has the cards'" {
-  summit = played(:cards, [0, 1, 7])
+  summit = against_the_consul(usual_loss)
   expect remarks(Debrief(summit, :map))
     == "You took Marvel Mile, a gaffe that turned a win into a loss."
       + " Eden Walk, Eloquent Row or Halcyon Drive would have kept the win."
@@ -46,7 +41,7 @@ test "the map has the roads' names, and the grid has the cards'" {
 }
 
 test "a draw opens at the win that was thrown away" {
-  debrief = Debrief(played(:cards, [4, 8, 6, 3, 1]), :cards)
+  debrief = Debrief(against_the_consul(draw_by_a_missed_win), :cards)
   expect title(debrief) == "Move 7, by you" and gaffe_numbers(debrief) == [2, 7]
   expect remarks(debrief)
     == "You took the castle, a gaffe that turned a win into a draw."
@@ -56,7 +51,12 @@ test "a draw opens at the win that was thrown away" {
 }
 
 test "a game without a gaffe opens at move 1, and says so there" {
-  debrief = Debrief(between_friends([4, 0, 2, 6, 3, 5, 1, 7, 8]), :cards)
+  debrief = Debrief(
+    between_friends([
+      :speech, :parrot, :garden, :weather, :castle, :hotel, :railway, :coffee, :navy,
+    ]),
+    :cards,
+  )
   expect title(debrief) == "Move 1, by Blue" and gaffe_numbers(debrief).is_empty()
   expect remarks(debrief).starts_with("Both envoys were flawless. Blue took the speech,")
   expect said_at(debrief, 9)
@@ -64,7 +64,12 @@ test "a game without a gaffe opens at move 1, and says so there" {
 }
 
 test "a win that was passed up is named, though it was no gaffe" {
-  debrief = Debrief(between_friends([0, 5, 4, 8, 2, 3, 7, 1, 6]), :cards)
+  debrief = Debrief(
+    between_friends([
+      :parrot, :hotel, :speech, :navy, :garden, :castle, :coffee, :railway, :weather,
+    ]),
+    :cards,
+  )
   expect title(debrief) == "Move 2, by Red" and gaffe_numbers(debrief) == [2]
   expect said_at(debrief, 7)
     == "Blue took the coffee, which was no gaffe. With perfect play, the prospect was still a win."
@@ -73,7 +78,12 @@ test "a win that was passed up is named, though it was no gaffe" {
 
 test "a gaffe tells the pieces that won at once from those that would have won later" {
   // Blue holds the parrot and the speech, and takes the hotel when the navy would have won.
-  debrief = Debrief(between_friends([0, 1, 4, 3, 5, 8, 7, 2, 6]), :cards)
+  debrief = Debrief(
+    between_friends([
+      :parrot, :railway, :speech, :castle, :hotel, :navy, :coffee, :garden, :weather,
+    ]),
+    :cards,
+  )
   expect said_at(debrief, 5)
     == "Blue took the hotel, a gaffe that turned a win into a draw."
       + " The garden, the navy or the weather would have kept the win."
@@ -85,7 +95,7 @@ test "in any game and view, the words name just the verdict's pieces, and keep t
   opponent: Opponent,
   opener: Side,
   form: Form,
-  turns: [(Bool, Square); 9],
+  turns: [Turn; 9],
 ) {
   set_time_limit(120s)
 

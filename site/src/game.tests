@@ -1,8 +1,4 @@
-pub fn game_of(moves: [Square], opener: Side = :blue) -> Game {
-  var game = Game(opener)
-  for square in moves { expect game.play(square) }
-  game
-}
+import ./sample_games { game_of }
 
 test "three in a line win, and end the game" {
   var game = game_of([0, 3, 4, 5])

@@ -1,11 +1,5 @@
-// The page tests play summit 7, which hides this grid:
-//
-//                lumpy     loud      ancient
-//     late       parrot    railway   garden
-//     smelly     castle    speech    hotel
-//     wobbly     weather   coffee    navy
-//
-// Its diagonals are damp, from the parrot, and dull, from the garden.
+// Steps for the tests of the page. Unless they say otherwise, they play summit 7, which is drawn in
+// sample_games.tests.
 import random
 import test_tabs { BrowserTab, css, open_blank_tab, open_tab, wait }
 

@@ -4,7 +4,7 @@ import ./helpers {
   headline, lose, named_screens, open_on_phone, open_summit, play_card, promised_screens, swap_to,
 }
 import ./rival { Rank }
-import ./summit { count_unwinnable_summits }
+import ./sample_games { count_unwinnable_summits }
 
 with test_tabs
 

@@ -1,5 +1,6 @@
-import ./game { Game, Outcome, game_of }
+import ./game { Game, Outcome }
 import ./grid { lines, squares }
+import ./sample_games { game_of }
 
 // Whether blue could beat the rival from here, by any play and with any luck.
 fn can_be_beaten(rank: Rank, game: Game) -> Bool {

@@ -1,10 +1,12 @@
 import test_tabs { BrowserTab, css, wait }
 
+import ./grid { squares }
 import ./helpers {
   draw, go_over_a_loss, headline, number_of, open_summit, play_card, play_road, swap_to,
   turn_to_chapter,
 }
 import ./rival { Rank }
+import ./sample_games { Turn, play_out }
 
 with test_tabs
 
@@ -71,16 +73,9 @@ test "a new summit isn't swapped by the last one's move" {
 }
 
 // Each habit is a different way for blue to choose among the free squares.
-fn game_against(rank: Rank, opener: Side, number: Number, habit: Int) -> List<Square> {
-  var summit = Summit(Deal(number), :computer(rank), opener, :cards)
-  summit.let_rival_move()
-  while not summit.game.is_over() {
-    free = summit.game.position.free_squares()
-    expect summit.pick(free[habit % free.size])
-    summit.let_rival_move()
-  }
-
-  summit.game.moves
+fn game_against(rank: Rank, opener: Side, number: Number, habit: Square) -> List<Square> {
+  start = Summit(Deal(number), :computer(rank), opener, :cards)
+  play_out(start, [Turn { swaps: false, choice: habit }; 9]).0.game.moves
 }
 
 test "the page plays every move of the rival that was chosen" {
@@ -94,8 +89,8 @@ test "the page plays every move of the rival that was chosen" {
 
   // No other rank would play this game, so a stand-in would show.
   number = number_of(tab)
-  telling = List
-      .filled_by(30, habit => Rank.all.map(it => game_against(it, opener, number, habit)))
+  telling = squares
+      .map(habit => Rank.all.map(it => game_against(it, opener, number, habit)))
       .first_where(games => Set.of(games).size == 3)
     else panic("the ranks all play alike")
   moves = telling[Int(rank)]

@@ -1,22 +1,16 @@
 import ./deal { Deal, Number }
 import ./grid { Side, Square, lines, squares }
+import ./phrasebook { Subject }
 import ./rival { Rank }
+import ./sample_games {
+  Turn, against_the_consul, between_friends, draw_by_a_missed_win, draw_by_a_needless_block,
+  named_in, play_on, play_out, usual_draw, usual_loss, usual_win,
+}
 import ./summit { Opponent }
 import ./verdict { judge }
 
-// Plays summit 7 against the consul. Its grid is drawn in helpers.tests.
-pub fn played(board: Board, picks: [Square]) -> Summit {
-  var summit = Summit(Deal(7), :computer(:consul), :blue, board)
-  for square in picks {
-    expect summit.pick(square)
-    summit.let_rival_move()
-  }
-
-  summit
-}
-
 test "a threat that was missed on the cards is shown on the map" {
-  chapters = tell(played(:cards, [0, 1, 7]))
+  chapters = tell(against_the_consul(usual_loss))
   expect chapters.map(chapter => chapter.form) == [:cards, :cards, :map, :grid, :grid]
   expect chapters.map(chapter => chapter.title) == [
     "Back to move 5",
@@ -36,7 +30,7 @@ test "a threat that was missed on the cards is shown on the map" {
 }
 
 test "the story starts on the board where the threat was missed, whatever is showing now" {
-  var summit = played(:map, [0, 1, 7])
+  var summit = against_the_consul(usual_loss, board: :map)
   summit.swap_boards()
   chapters = tell(summit)
   expect chapters.map(chapter => chapter.form) == [:map, :map, :cards, :grid, :grid]
@@ -49,7 +43,7 @@ test "the story starts on the board where the threat was missed, whatever is sho
 }
 
 test "a winner sees their double threat as the rival had to face it" {
-  chapters = tell(played(:cards, [0, 4, 2, 1]))
+  chapters = tell(against_the_consul(usual_win))
   expect chapters[1].title == "What the Consul faced" and chapters[2].title == "What you saw"
   expect chapters[1].text
     == "Phoenix Road and Eden Walk both reach Little Hurry. So does Marvel Mile, which was still"
@@ -58,7 +52,7 @@ test "a winner sees their double threat as the rival had to face it" {
 }
 
 test "a draw tells of a block" {
-  chapters = tell(played(:cards, [0, 8, 3, 2, 7]))
+  chapters = tell(against_the_consul([:parrot, :navy, :castle, :garden, :coffee]))
   expect chapters[1].text
     == "The speech and the weather are both dull. So is the garden, which was still free."
       + " You took it just in time."
@@ -66,8 +60,7 @@ test "a draw tells of a block" {
 }
 
 test "a block that came after a win was passed up isn't said to be just in time" {
-  // Blue could have taken the garden at move 7, and took the castle.
-  chapters = tell(played(:cards, [4, 8, 6, 3, 1]))
+  chapters = tell(against_the_consul(draw_by_a_missed_win))
   expect chapters[0].title == "Back to move 8"
   expect chapters[1].text
     == "Eloquent Row and Halcyon Drive both reach Restful Green. So does Eden Walk, which was still"
@@ -75,7 +68,7 @@ test "a block that came after a win was passed up isn't said to be just in time"
 }
 
 test "a block that was made in place of a win is told with the piece that would have won" {
-  chapters = tell(played(:cards, [0, 4, 2, 7, 3]))
+  chapters = tell(against_the_consul(draw_by_a_needless_block))
   expect chapters[0].title == "Back to move 7"
   expect chapters[1].text
     == "The weather and the navy are both wobbly. So is the coffee, which was still free."
@@ -83,26 +76,21 @@ test "a block that was made in place of a win is told with the piece that would 
 }
 
 test "the win that a blocker passed up is named on the board that they blocked on" {
-  var summit = played(:cards, [0, 4, 2])
+  var summit = against_the_consul([:parrot, :speech, :garden])
   summit.swap_boards()
-  for square in [7, 3] {
-    expect summit.pick(square)
-    summit.let_rival_move()
-  }
-
-  expect tell(summit)[1].text
+  expect tell(play_on(summit, [:coffee, :castle]))[1].text
     .ends_with("You took it, but could have won instead, with Marvel Mile.")
 }
 
 test "a rival who had nothing better to do still blocks just in time" {
-  chapters = tell(played(:cards, [0, 3, 2, 8, 7]))
+  chapters = tell(against_the_consul(usual_draw))
   expect chapters[0].title == "Back to move 8"
   expect chapters[1].text.ends_with("The Consul took it just in time.")
 }
 
 test "a double threat isn't said to be hopeless when it could have been beaten to the win" {
   // Blue held the railway and the garden, so the parrot would have won.
-  chapters = tell(played(:cards, [5, 1, 2, 6]))
+  chapters = tell(against_the_consul([:hotel, :railway, :garden, :weather]))
   expect chapters[1].text
     == "The speech and the navy are both damp. So is the parrot, which was still free."
       + " The weather would have won too, but you could have won first, with the parrot."
@@ -110,8 +98,10 @@ test "a double threat isn't said to be hopeless when it could have been beaten t
 }
 
 test "a draw without a threat still shows all three boards" {
-  var summit = Summit(Deal(7), :friend, :blue, :map)
-  for square in [0, 1, 2, 3, 7, 8, 5, 4, 6] { expect summit.pick(square) }
+  summit = between_friends(
+    [:parrot, :railway, :garden, :castle, :coffee, :navy, :hotel, :speech, :weather],
+    board: :map,
+  )
   chapters = tell(summit)
   expect chapters[0].title == "Not one threat"
   expect chapters.map(chapter => chapter.form) == [:map, :cards, :grid, :grid]
@@ -119,80 +109,41 @@ test "a draw without a threat still shows all three boards" {
 }
 
 test "after a swap in the middle of the game, the story starts on the board that was swapped to" {
-  var summit = played(:cards, [0, 1])
+  var summit = against_the_consul([:parrot, :railway])
   summit.swap_boards()
-  expect summit.pick(7)
-  summit.let_rival_move()
-  chapters = tell(summit)
+  chapters = tell(play_on(summit, [:coffee]))
   expect chapters.map(chapter => chapter.form) == [:map, :map, :cards, :grid, :grid]
   expect chapters[1].text.ends_with("You took Nectar Street instead.")
 }
 
 // Tries again from the move with this number, against another rank.
-fn retried(first: Summit, number: Int, rank: Rank, picks: [Square]) -> Summit {
-  var summit = first
+fn retried(first: [Subject], number: Int, rank: Rank, second: [Subject]) -> Summit {
+  var summit = against_the_consul(first)
   summit.take_back(number - 1, :computer(rank))
-  for square in picks {
-    expect summit.pick(square)
-    summit.let_rival_move()
-  }
-
-  summit
+  play_on(summit, second)
 }
 
 test "a threat stays with the rival who made it, and the win goes to the one who finished" {
-  chapters = tell(retried(played(:cards, [0, 1, 7]), 5, :attache, [7]))
+  chapters = tell(retried(usual_loss, 5, :attache, [:coffee]))
   expect chapters[0].title == "Back to move 5" and chapters[2].title == "What the Consul saw"
   expect chapters[0].text == "The Consul needed just one more. Can you spot it?"
   expect chapters[4].text.starts_with("The Attaché got three in a row.")
 }
 
 test "a rival who takes over is named for a threat of their own" {
-  chapters = tell(retried(played(:cards, [0, 1, 7]), 5, :ambassador, [8, 3]))
+  chapters = tell(retried(usual_loss, 5, :ambassador, [:navy, :castle]))
   expect chapters[0].title == "Back to move 7" and chapters[2].title == "What the Ambassador saw"
   expect chapters[0].text.starts_with("The Ambassador needed just one more.")
 }
 
 test "a threat is answered by the rival who had to answer it, whoever began or finished" {
-  missed = tell(retried(played(:cards, [0, 1, 7]), 3, :attache, [1, 2]))
+  missed = tell(retried(usual_loss, 3, :attache, [:railway, :garden]))
   expect missed[1].title == "What the Attaché faced"
   expect missed[1].text.ends_with("The Attaché took Nectar Street instead.")
 
-  blocked = tell(retried(played(:cards, [4, 8, 6, 3, 1]), 9, :attache, [1]))
+  blocked = tell(retried(draw_by_a_missed_win, 9, :attache, [:railway]))
   expect blocked[1].title == "What the Consul faced"
   expect blocked[1].text.contains("The Consul took it, but you could have won")
-}
-
-// Plays a whole game. A move's turn says whether to swap boards first, and which free square a
-// person takes. It also returns the board that was showing at each move.
-pub fn play_out(start: Summit, turns: [(Bool, Square); 9]) -> (Summit, List<Board>) {
-  var summit = start, showing = List<Board>()
-  for (swaps, choice) in turns {
-    if swaps { summit.swap_boards() }
-    if summit.game.is_over() { break }
-
-    showing.push(summit.showing)
-    free = summit.game.position.free_squares()
-    if summit.awaits_rival() {
-      summit.let_rival_move()
-    } else {
-      expect summit.pick(free[choice % free.size])
-    }
-  }
-
-  (summit, showing)
-}
-
-// The squares that a text names, in the words of one board.
-pub fn named_in(text: Str, deal: Deal, board: Board) -> List<Square> {
-  squares.filter(square => {
-    subject = deal.boards.cards[square].subject
-    if board == :cards {
-      text.lower_ascii().contains("the {subject.name}")
-    } else {
-      text.contains(subject.road_name)
-    }
-  })
 }
 
 test "whoever opens and however they swap, the story is about the right board, envoy and pieces" (
@@ -200,16 +151,17 @@ test "whoever opens and however they swap, the story is about the right board, e
   opponent: Opponent,
   opener: Side,
   first: Board,
-  turns: [(Bool, Square); 9],
+  turns: [Turn; 9],
 ) {
   deal = Deal(number)
-  (summit, showing) = play_out(Summit(deal, opponent, opener, first), turns)
+  (summit, stood) = play_out(Summit(deal, opponent, opener, first), turns)
   chapters = tell(summit)
   point = turning_point.find(summit.game) else return
 
   facing = if point.move % 2 == 0 { opener } else { opener.other() }
   is_across = facing == :red and opponent != :friend
-  faced = if is_across { showing[point.move].other() } else { showing[point.move] }
+  showing = stood[point.move].showing
+  faced = if is_across { showing.other() } else { showing }
   expect chapters[..3].map(chapter => chapter.form.name)
     == [faced.name, faced.name, faced.other().name]
   expect chapters[..3].map(chapter => chapter.title) == [
@@ -267,7 +219,7 @@ test "wherever the rival changes, the story credits the threat, its answer and t
   number: Number,
   ranks: (Rank, Rank),
   opener: Side,
-  attempts: [[(Bool, Square); 9]; 2],
+  attempts: [[Turn; 9]; 2],
 ) {
   (first, _) = play_out(Summit(Deal(number), :computer(ranks.0), opener, :cards), attempts[0])
   for change in 0..first.game.moves.size {

@@ -1,6 +1,9 @@
 import ./deal { Number }
 import ./grid { Position, squares }
-import ./story { played }
+import ./sample_games {
+  Turn, against_the_consul, between_friends, count_unwinnable_summits, draw_by_a_missed_win,
+  play_out, usual_draw, usual_loss, usual_win,
+}
 
 type Step = pick(Square) | reply | swap
 
@@ -114,24 +117,6 @@ test "the rank that was invited is the one that plays, to the end of every game"
   for (position, square) in replies { expect could_choose(rank, position, square) }
 }
 
-// Whether some play wins from here, against the replies that the computer really makes.
-fn can_be_won(start: Summit) -> Bool {
-  var summit = start
-  summit.let_rival_move()
-  if summit.game.is_over() { return summit.game.position.has_won(:blue) }
-
-  summit.game.position.free_squares().any(square => {
-    var next = copy summit
-    next.pick(square) and can_be_won(next)
-  })
-}
-
-pub fn count_unwinnable_summits(rank: Rank, opener: Side) -> Int {
-  List
-    .filled_by(deal.last_number, i => i + 1)
-    .count(number => not can_be_won(Summit(Deal(number), :computer(rank), opener, :cards)))
-}
-
 test "when the consul opens, it can be beaten in about two thirds of the summits" {
   set_time_limit(120s)
 
@@ -157,32 +142,21 @@ test "only a person's move can be taken back" {
   expect [-1, 0, 1, 2, 3].filter(move => summit.was_made_by_a_person(move)) == [1]
 }
 
-// Each attempt is a turn for each move, which says whether to swap boards first and which free
-// square a person takes, and then which of the person's moves to take back.
+// Each attempt has its turns, and then which of the person's moves to take back.
 test "taking a move back gives the summit as it stood, however many attempts there have been" (
   number: Number,
   opponent: Opponent,
   opener: Side,
-  attempts: [([(Bool, Square); 9], Square); 3],
+  attempts: [([Turn; 9], Square); 3],
 ) {
   var summit = Summit(Deal(number), opponent, opener, :cards)
   var stood = List<Summit>()
   for (turns, regret) in attempts {
-    for (swaps, choice) in turns {
-      if swaps { summit.swap_boards() }
-      if summit.game.is_over() { break }
-
-      free = summit.game.position.free_squares()
-      if summit.awaits_rival() {
-        summit.let_rival_move()
-      } else {
-        stood.push(summit)
-        expect summit.pick(free[choice % free.size])
-      }
-    }
+    (finished, before_moves) = play_out(summit, turns)
+    stood.extend(before_moves.filter(it => not it.awaits_rival()))
 
     chosen = regret % stood.size
-    summit.take_back(stood[chosen].game.moves.size, opponent)
+    summit = taken_back(finished, stood[chosen].game.moves.size, opponent)
     expect summit == stood[chosen]
     stood.truncate(chosen)
   }
@@ -193,7 +167,7 @@ fn numbers_to_try_again(summit: Summit, opponent: Opponent) -> List<Int> {
 }
 
 test "any rank takes over at a person's move, but the ambassador not where they have a sure win" {
-  (lost, won) = (played(:cards, [0, 1, 7]), played(:cards, [0, 4, 2, 1]))
+  (lost, won) = (against_the_consul(usual_loss), against_the_consul(usual_win))
   for rank in [Rank.attache, Rank.consul] {
     expect numbers_to_try_again(lost, :computer(rank)) == [1, 3, 5]
     expect numbers_to_try_again(won, :computer(rank)) == [1, 3, 5, 7]
@@ -204,19 +178,17 @@ test "any rank takes over at a person's move, but the ambassador not where they 
 }
 
 test "a friend and the computer never take over from each other" {
-  var summit = Summit(Deal(7), :friend, :blue, :cards)
-  expect summit.pick(0) and summit.pick(4)
+  summit = between_friends([:parrot, :speech])
   expect numbers_to_try_again(summit, :friend) == [1, 2]
   expect numbers_to_try_again(summit, :computer(:consul)).is_empty()
-  expect numbers_to_try_again(played(:cards, [0, 1, 7]), :friend).is_empty()
+  expect numbers_to_try_again(against_the_consul(usual_loss), :friend).is_empty()
 }
 
 test "the ambassador can't be beaten in any game that it takes over" {
-  // In this draw, blue has a sure win from move 3, and throws it away at move 7.
-  drawn = played(:cards, [4, 8, 6, 3, 1])
+  drawn = against_the_consul(draw_by_a_missed_win)
   expect numbers_to_try_again(drawn, :computer(:ambassador)) == [1, 9]
 
-  for summit in [drawn, played(:cards, [0, 1, 7]), played(:cards, [0, 3, 2, 8, 7])] {
+  for summit in [drawn, against_the_consul(usual_loss), against_the_consul(usual_draw)] {
     for number in numbers_to_try_again(summit, :computer(:ambassador)) {
       games = endings(taken_back(summit, number - 1, :computer(:ambassador)))
       expect not games.any(game => game.position.has_won(:blue))
@@ -224,35 +196,33 @@ test "the ambassador can't be beaten in any game that it takes over" {
   }
 }
 
-// Each attempt says which free square the person takes at each move, and then which of their moves
-// to try again, against which rank.
+// Each attempt has its turns, and then which of the person's moves to try again, against which
+// rank.
 test "however often the rival changes, each move stays with the one who was at the table" (
   number: Number,
   first: Rank,
   opener: Side,
-  attempts: [([Square; 9], Square, Rank); 4],
+  attempts: [([Turn; 9], Square, Rank); 4],
 ) {
   var summit = Summit(Deal(number), :computer(first), opener, :cards)
   var rank = first, expected = List<Opponent>()
-  for (choices, regret, next) in attempts {
-    while not summit.game.is_over() {
-      move = summit.game.moves.size
-      free = summit.game.position.free_squares()
-      if summit.awaits_rival() {
-        reply = rival.choose(rank, summit.game.position, :red, luck(number, move))
-        summit.let_rival_move()
-        expect summit.game.moves[move] == reply
-      } else {
-        expect summit.pick(free[choices[move] % free.size])
+  for (turns, regret, next) in attempts {
+    (finished, before_moves) = play_out(summit, turns)
+    for before in before_moves {
+      expect before.seated == expected
+      move = before.game.moves.size
+      if before.awaits_rival() {
+        reply = rival.choose(rank, before.game.position, :red, luck(number, move))
+        expect finished.game.moves[move] == reply
       }
 
       expected.push(:computer(rank))
-      expect summit.seated == expected
     }
 
-    numbers = numbers_to_try_again(summit, :computer(next))
+    expect finished.seated == expected
+    numbers = numbers_to_try_again(finished, :computer(next))
     again = numbers[regret % numbers.size] - 1
-    summit.take_back(again, :computer(next))
+    summit = taken_back(finished, again, :computer(next))
     expected.truncate(again)
     rank = next
   }

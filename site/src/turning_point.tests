@@ -1,4 +1,4 @@
-import ./game { Outcome, game_of }
+import ./sample_games { game_of }
 
 test "a loss turns on the threat that went unanswered" {
   threat = Threat { line: 5, gap: 8 }

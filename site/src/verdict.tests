@@ -1,5 +1,5 @@
-import ./game { game_of }
 import ./grid { lines }
+import ./sample_games { game_of }
 
 // Judges the last of these moves, which blue began.
 fn judge_last(moves: [Square]) -> Verdict {

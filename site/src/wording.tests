@@ -1,5 +1,6 @@
 import ./deal { Number }
 import ./grid { squares }
+import ./sample_games { between_friends }
 
 test "a translation praises the card's own road, for a virtue of each town on it" (number: Number) {
   deal = Deal(number)
@@ -22,13 +23,12 @@ fn words_of(said: Str) -> List<Text> {
   plain.split(' ').list().map(word => "{word}")
 }
 
-// Two friends play summit 7, whose grid is drawn in helpers.tests, and the winner takes the line.
+// The friend who opens takes the line, and so wins.
 fn won_on(line: Line, winner: Side, board: Board) -> Summit {
-  var summit = Summit(Deal(7), :friend, winner, board)
   others = squares.filter(square => not lines[line].has(square))
   [a, b, c] = lines[line]
-  for square in [a, others[0], b, others[1], c] { expect summit.pick(square) }
-  summit
+  subjects = [a, others[0], b, others[1], c].map(square => Deal(7).boards.cards[square].subject)
+  between_friends(subjects, opener: winner, board: board)
 }
 
 test "each of the eight wins is explained in the words of either board" {
