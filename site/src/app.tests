@@ -1,10 +1,11 @@
 import test_tabs { BrowserTab, css, open_tab, wait }
 
-import ./deal { Deal }
 import ./helpers {
-  draw, go_over_a_loss, headline, lose, named_screens, open_on_phone, open_summit, play_card,
-  promised_screens, swap_to, turn_to_chapter, win,
+  card, chapter_tab, headline, named_screens, open_after, open_debrief, open_on_phone, open_summit,
+  play_card, play_cards, promised_screens, road, swap_to, turn_to_chapter,
 }
+import ./phrasebook { Subject }
+import ./sample_games { usual_draw, usual_loss, usual_win }
 
 with test_tabs
 
@@ -29,8 +30,8 @@ test "a claim is stamped, and the rival answers it" {
 
 test "nothing can be claimed out of turn, or twice" {
   tab = open_summit()
-  tab.double_click(css(".card-piece", showing: "parrot"))
-  tab.press_in(css(".card-piece", showing: "navy"), "enter")
+  tab.double_click(card(:parrot))
+  tab.press_in(card(:navy), "enter")
   wait(2s)
   tab.press_in(css(".card-piece.red"), "enter")
   wait(2s)
@@ -39,7 +40,7 @@ test "nothing can be claimed out of turn, or twice" {
 
 test "a card can be claimed from the keyboard" {
   tab = open_summit()
-  tab.press_in(css(".card-piece", showing: "navy"), each("enter", "space"))
+  tab.press_in(card(:navy), each("enter", "space"))
   expect tab.texts(css(".blue .subject")) == ["navy is"]
 }
 
@@ -49,8 +50,7 @@ test "a link with a bad number still opens a summit" {
 }
 
 test "a win is explained and picked out on either board, and ends the game" {
-  tab = open_summit()
-  win(tab)
+  tab = open_after(usual_win)
   expect headline(tab) == "You won!"
   expect tab.is_visible("The parrot, the railway and the garden are all late.")
   expect tab.texts(css(".tag")) == ["late", "late", "late"]
@@ -65,13 +65,11 @@ test "a win is explained and picked out on either board, and ends the game" {
 }
 
 test "a loss and a draw are announced" {
-  lost = open_summit()
-  lose(lost)
+  lost = open_after(usual_loss)
   expect headline(lost) == "The Consul won!"
   expect lost.is_visible("The garden, the hotel and the navy are all ancient.")
 
-  drawn = open_summit()
-  draw(drawn)
+  drawn = open_after(usual_draw)
   expect headline(drawn) == "A diplomatic draw." and drawn.count(css(".dim")) == 0
 }
 
@@ -79,14 +77,14 @@ test "the rival makes the same replies on the map, and through swaps while it's 
   tab = open_summit()
   swap_to(tab, "Compliments")
   pause = each(300ms, 2s)
-  for road in ["Phoenix Road", "Majestic Mall", "Eden Walk", "Gallant Quay", "Nectar Street"] {
-    tab.press_in(css(".road-piece", showing: road), "enter")
+  for name in ["Phoenix Road", "Majestic Mall", "Eden Walk", "Gallant Quay", "Nectar Street"] {
+    tab.press_in(road(name), "enter")
     tab.click("Complaints")
     wait(pause)
     swap_to(tab, "Compliments")
   }
 
-  // These are the railway, the speech, the hotel and the weather, as in `draw`.
+  // These are the railway, the speech, the hotel and the weather, as in the usual draw.
   expect tab.texts(css(".red .road-name"))
     == ["Marvel Mile", "Eloquent Row", "Palace Parade", "Halcyon Drive"]
 }
@@ -94,11 +92,10 @@ test "the rival makes the same replies on the map, and through swaps while it's 
 test "the page fits a phone, with the story's words and picture both in view" {
   tab = open_summit()
   tab.resize(360, 780)
-  tab.set_frame_rate(10)
-  lose(tab)
+  play_cards(tab, usual_loss)
   expect not tab.overflows_horizontally(css("html"))
   tab.click("Reveal what happened")
-  tab.click(css("[role=tab]:nth-child(3)"))
+  tab.click(chapter_tab(3))
   (words, picture) = (tab.bounding_box(css(".narration")), tab.bounding_box(css(".stage")))
   expect picture.y + picture.height - words.y < 640.0
   expect not tab.overflows_horizontally(css("html"))
@@ -128,11 +125,16 @@ test "on a phone, held either way, the board and its words and controls are all 
 
   // The first is the usual loss. The others have a long chapter, and a verdict that offers six
   // roads.
-  (number, picks) = each((7, [0, 1, 7]), (2, [1, 2, 3]), (2, [1, 7, 2]))
+  games: List<(Int, List<Subject>)> = [
+    (7, usual_loss),
+    (2, [:navy, :railway, :cake]),
+    (2, [:navy, :museum, :railway]),
+  ]
+  (number, picks) = games[each(0..games.size)]
   tab = open_on_phone(number, width, height)
-  for square in picks {
+  for subject in picks {
     expect_to_fit(tab, width, height)
-    play_card(tab, Deal(number).boards.cards[square].subject.name)
+    play_card(tab, subject)
   }
 
   expect_to_fit(tab, width, height)
@@ -168,9 +170,8 @@ test "on every screen, play fits, and so do a result and a long chapter" {
 
   stop = each("play", "result", "chapter")
   tab = open_on_phone(2, 360, 640)
-  cards = Deal(2).boards.cards
-  for square in [1, 2] { play_card(tab, cards[square].subject.name) }
-  if stop != "play" { play_card(tab, cards[3].subject.name) }
+  play_cards(tab, [:navy, :railway])
+  if stop != "play" { play_card(tab, :cake) }
   swap_to(tab, "Compliments")
   if stop == "chapter" {
     tab.click("Reveal what happened")
@@ -184,15 +185,14 @@ test "on every screen, the debrief fits with a long verdict and the ambassador's
   set_time_limit(120s)
 
   tab = open_on_phone(1, 360, 640)
-  cards = Deal(1).boards.cards
-  for square in [4, 3, 1, 2, 8] { play_card(tab, cards[square].subject.name) }
+  play_cards(tab, [:navy, :anthem, :coffee, :museum, :castle])
   tab.click("Go over the game")
   tab.click("Move 1")
   tab.type("Rival", "Attaché")
   tab.click("Try again from here")
 
   // Only the attaché leaves a win to pass up so early, which makes the longest kind of verdict.
-  for square in [4, 7, 3, 1] { play_card(tab, cards[square].subject.name) }
+  play_cards(tab, [:navy, :soup, :anthem, :coffee])
   tab.click("Go over the game")
   tab.click("Compliments")
   tab.click("Move 5")
@@ -206,8 +206,7 @@ test "on folding phones and tablets too, a loss fits from its first move to the 
 
   (width, height) = named_screens[each(0..named_screens.size)]
   tab = open_on_phone(7, width, height)
-  tab.set_frame_rate(2)
-  for subject in ["parrot", "railway", "coffee"] {
+  for subject in usual_loss {
     expect_to_fit(tab, width, height)
     play_card(tab, subject)
   }
@@ -227,7 +226,7 @@ test "on folding phones and tablets too, a loss fits from its first move to the 
 }
 
 test "in a narrow column beside the board, the choice of rival isn't cut short" {
-  tab = go_over_a_loss()
+  tab = open_debrief(usual_loss)
   tab.resize(360, 640)
   on_phone = tab.bounding_box("Rival").width
   for (width, height) in [(700, 540), (720, 540), (801, 700)] {
@@ -241,10 +240,9 @@ test "nothing that's clicked or pressed at random breaks the page" {
 
   // The random steps are the same on every run, so each of these starts them somewhere else.
   tab = open_summit()
-  tab.set_frame_rate(5)
   start = each("cards", "map", "ending", "story", "debrief")
   if start == "map" { swap_to(tab, "Compliments") }
-  if start != "cards" and start != "map" { lose(tab) }
+  if start != "cards" and start != "map" { play_cards(tab, usual_loss) }
   if start == "story" { tab.click("Reveal what happened") }
   if start == "debrief" { tab.click("Go over the game") }
   tab.run_random_steps(30)

@@ -1,9 +1,22 @@
-// Steps for the tests of the page. Unless they say otherwise, they play summit 7, which is drawn in
-// sample_games.tests.
+// Steps for the tests of the page. Unless they say otherwise, they're in summit 7, whose grid and
+// games are in sample_games.tests.
 import random
 import test_tabs { BrowserTab, css, open_blank_tab, open_tab, wait }
 
-pub fn open_summit() -> BrowserTab { open_tab("/?summit=7") }
+import ./deal { Deal }
+import ./grid { Square }
+import ./phrasebook { Subject }
+import ./summit { Board }
+
+// A test has to draw every frame of an animation, so it's much quicker with few of them. This many
+// still finish a change of form within each wait below.
+const frames_per_second = 5
+
+pub fn open_summit(number: Int = 7) -> BrowserTab {
+  tab = open_tab("/?summit={number}")
+  tab.set_frame_rate(frames_per_second)
+  tab
+}
 
 pub fn open_on_phone(number: Int, width: Int, height: Int) -> BrowserTab {
   tab = open_blank_tab()
@@ -11,6 +24,7 @@ pub fn open_on_phone(number: Int, width: Int, height: Int) -> BrowserTab {
   tab.resize(width, height)
   tab.set_reduced_motion(true)
   tab.visit("/?summit={number}")
+  tab.set_frame_rate(frames_per_second)
   tab
 }
 
@@ -35,23 +49,76 @@ pub fn promised_screens() -> List<(Int, Int)> {
   screens.filter(((width, height)) => smallest.any(least => width >= least.0 and height >= least.1))
 }
 
-// Claims a card, and waits for the reply.
-pub fn play_card(tab: BrowserTab, subject: Str) {
-  tab.click(css(".card-piece", showing: subject))
-  wait(2s)
+pub fn open_after(game: [Subject]) -> BrowserTab {
+  tab = open_summit()
+  play_cards(tab, game)
+  tab
+}
+
+pub fn open_reveal(game: [Subject]) -> BrowserTab {
+  tab = open_after(game)
+  tab.click("Reveal what happened")
+  tab
+}
+
+pub fn open_debrief(game: [Subject]) -> BrowserTab {
+  tab = open_after(game)
+  tab.click("Go over the game")
+  tab
+}
+
+// Makes these choices in the New summit dialog, and begins.
+pub fn call_summit(tab: BrowserTab, choices: [Str] = []) {
+  tab.click("New summit")
+  for choice in choices { tab.click(choice) }
+  tab.click("Begin")
 }
 
 pub fn headline(tab: BrowserTab) -> Text { tab.texts(css(".briefing h2")).join("") }
 
-// A curved road's middle needn't be on the road, so this claims it from the keyboard.
-pub fn play_road(tab: BrowserTab, name: Str) {
-  tab.press_in(css(".road-piece", showing: name), "enter")
-  wait(2s)
-}
-
 // The number of the summit that's on the page.
 pub fn number_of(tab: BrowserTab) -> Int {
   tab.address().replace("/?summit=", "").to_int() else panic("there's no number")
+}
+
+// What a square's card and road are about, in whichever summit is on the page.
+pub fn subject_at(tab: BrowserTab, square: Square) -> Subject {
+  Deal(number_of(tab)).boards.cards[square].subject
+}
+
+// The cards that can be claimed now, in the order that they lie.
+pub fn free_cards(tab: BrowserTab) -> List<Subject> {
+  tab.texts(css(".open .subject")).map(heading => {
+    Subject.from_name(heading.replace(" is", "")) else panic("there's no such card")
+  })
+}
+
+pub fn card(subject: Subject) -> Text { css(".card-piece", showing: subject.name) }
+
+pub fn road(name: Str) -> Text { css(".road-piece", showing: name) }
+
+// It's long enough for the computer to reply, or for the screen to turn to a friend's board.
+const turn_time = 3s
+
+pub fn play_card(tab: BrowserTab, subject: Subject) {
+  tab.click(card(subject))
+  wait(turn_time)
+}
+
+pub fn play_cards(tab: BrowserTab, subjects: [Subject]) {
+  for subject in subjects { play_card(tab, subject) }
+}
+
+// A curved road's middle needn't be on the road, so this claims it from the keyboard.
+pub fn play_road(tab: BrowserTab, name: Str) {
+  tab.press_in(road(name), "enter")
+  wait(turn_time)
+}
+
+// This is for a summit that the page chose, whose pieces a test can't name.
+pub fn play_square(tab: BrowserTab, square: Square, board: Board) {
+  subject = subject_at(tab, square)
+  if board == :cards { play_card(tab, subject) } else { play_road(tab, subject.road_name) }
 }
 
 pub fn swap_to(tab: BrowserTab, board: Str) {
@@ -59,33 +126,9 @@ pub fn swap_to(tab: BrowserTab, board: Str) {
   wait(2s)
 }
 
+pub fn chapter_tab(number: Int) -> Text { css("[role=tab]:nth-child({number})") }
+
 pub fn turn_to_chapter(tab: BrowserTab, number: Int) {
-  tab.click(css("[role=tab]:nth-child({number})"))
+  tab.click(chapter_tab(number))
   wait(3s)
-}
-
-// Each of these plays a whole game on the cards, against the consul.
-
-// The consul takes the hotel, the garden and then the navy.
-pub fn lose(tab: BrowserTab) {
-  for subject in ["parrot", "railway", "coffee"] { play_card(tab, subject) }
-}
-
-// The consul takes the hotel, the navy and the weather.
-pub fn win(tab: BrowserTab) {
-  for subject in ["parrot", "speech", "garden", "railway"] { play_card(tab, subject) }
-}
-
-// The consul takes the hotel, the weather, the railway and the speech.
-pub fn draw(tab: BrowserTab) {
-  for subject in ["parrot", "castle", "garden", "navy", "coffee"] { play_card(tab, subject) }
-}
-
-// Loses as above, and opens the debrief.
-pub fn go_over_a_loss() -> BrowserTab {
-  tab = open_summit()
-  tab.set_frame_rate(5)
-  lose(tab)
-  tab.click("Go over the game")
-  tab
 }

@@ -1,22 +1,20 @@
 import test_tabs { BrowserTab, css, open_tab, wait }
 
 import ./helpers {
-  headline, lose, named_screens, open_on_phone, open_summit, play_card, promised_screens, swap_to,
+  call_summit, card, headline, named_screens, open_on_phone, open_reveal, open_summit, play_card,
+  play_cards, promised_screens, swap_to,
 }
 import ./rival { Rank }
-import ./sample_games { count_unwinnable_summits }
+import ./sample_games { count_unwinnable_summits, usual_loss }
 
 with test_tabs
 
 test "a new summit has new boards, and the rival and opener that were chosen" {
   tab = open_summit()
-  play_card(tab, "parrot")
+  play_card(tab, :parrot)
   swap_to(tab, "Compliments")
   roads = tab.texts(css(".road-name"))
-  tab.click("New summit")
-  tab.click("The Ambassador")
-  tab.click("Your rival")
-  tab.click("Begin")
+  call_summit(tab, ["The Ambassador", "Your rival"])
   expect headline(tab) == "The Ambassador is thinking…"
   expect tab.count(css(".road-name")) == 9 and tab.texts(css(".road-name")) != roads
   expect tab.count(css(".minutes li")) == 0
@@ -29,7 +27,7 @@ test "a new summit has new boards, and the rival and opener that were chosen" {
 
 test "canceling keeps the game, and forgets the choices" {
   tab = open_summit()
-  play_card(tab, "parrot")
+  play_card(tab, :parrot)
   tab.click("New summit")
   tab.click("The Attaché")
   tab.click("Cancel")
@@ -40,28 +38,23 @@ test "canceling keeps the game, and forgets the choices" {
 
 test "a rival who was thinking doesn't move in the next summit" {
   tab = open_summit()
-  tab.click(css(".card-piece", showing: "parrot"))
-  tab.click("New summit")
-  tab.click("Begin")
+  tab.click(card(:parrot))
+  call_summit(tab)
   wait(5s)
   expect headline(tab) == "Your move." and tab.count(css(".card-piece.open")) == 9
 }
 
 test "a new summit ends the story of the last one" {
-  tab = open_summit()
-  lose(tab)
-  tab.click("Reveal what happened")
+  tab = open_reveal(usual_loss)
   wait(14s)
-  tab.click("New summit")
-  tab.click("Begin")
+  call_summit(tab)
   wait(30s)
   expect headline(tab) == "Your move." and tab.count(css(".card-piece.open")) == 9
 }
 
 test "the address is a link to the same boards" {
   tab = open_summit()
-  tab.click("New summit")
-  tab.click("Begin")
+  call_summit(tab)
   friend = open_tab(tab.address(), browser: "friend")
   expect friend.texts(css(".card-piece")) == tab.texts(css(".card-piece"))
   expect tab.texts(css(".docket")) == [tab.address().replace("/?summit=", "Summit No. ")]
@@ -69,18 +62,15 @@ test "the address is a link to the same boards" {
 
 // The simulated browser's first draw used to deal summit 2870, whichever was on the page.
 test "a new summit never has the boards of the last one" {
-  tab = open_tab("/?summit=2870")
-  tab.click("New summit")
-  tab.click("Begin")
+  tab = open_summit(2870)
+  call_summit(tab)
   expect tab.texts(css(".docket")) != ["Summit No. 2870"] and tab.count(css(".docket")) == 1
 }
 
 test "the first move can be given away, and taken back" {
   tab = open_summit()
   for opener in ["Your rival", "You"] {
-    tab.click("New summit")
-    tab.click(opener)
-    tab.click("Begin")
+    call_summit(tab, [opener])
     expect headline(tab) == if opener == "You" { "Your move." } else { "The Consul is thinking…" }
   }
 }
@@ -105,7 +95,7 @@ test "a rival can be beaten in every summit, except as its reputation warns" {
 test "on phones and tablets, held either way, the whole dialog is in view" {
   (width, height) = named_screens[each(0..named_screens.size)]
   tab = open_on_phone(7, width, height)
-  lose(tab)
+  play_cards(tab, usual_loss)
   tab.click("Go over the game")
   tab.click("New summit")
   expect_dialog_to_fit(tab, width, height)

@@ -4,16 +4,17 @@ import test_tabs { BrowserTab, css, wait }
 import ./deal { Deal }
 import ./grid { Square }
 import ./helpers {
-  draw, go_over_a_loss, headline, number_of, open_on_phone, open_summit, play_card, play_road,
-  promised_screens, swap_to,
+  call_summit, card, free_cards, headline, number_of, open_debrief, open_on_phone, open_summit,
+  play_card, play_cards, play_road, play_square, promised_screens, road, swap_to,
 }
+import ./sample_games { usual_draw, usual_loss }
 
 with test_tabs
 
 test "every move is minuted as it was said and heard, with the newest first" {
   tab = open_summit()
   expect tab.has_text(css(".minutes"), "Nothing has been said yet.")
-  play_card(tab, "parrot")
+  play_card(tab, :parrot)
   swap_to(tab, "Compliments")
   play_road(tab, "Marvel Mile")
   expect not tab.has_text(css(".minutes"), "Nothing has been said yet.")
@@ -43,24 +44,22 @@ const phrases: List<(Text, Text, Text, Text)> = [
 ]
 
 test "each card is heard as its own road, and claims it" {
-  (subject, grievances, road, virtues) = phrases[each(0..9)]
+  (subject, grievances, road_name, virtues) = phrases[each(0..9)]
   tab = open_summit()
-  tab.set_frame_rate(5)
   tab.click("Your {subject} is {grievances}")
   expect tab.texts(css(".minutes li p"))
-    == ["You said Your {subject} is {grievances}.", "Consul heard How {virtues} is {road}!"]
+    == ["You said Your {subject} is {grievances}.", "Consul heard How {virtues} is {road_name}!"]
   swap_to(tab, "Compliments")
-  expect tab.texts(css(".blue .road-name")) == [road]
+  expect tab.texts(css(".blue .road-name")) == [road_name]
 }
 
 test "each road is heard as its own card, and claims it" {
-  (subject, grievances, road, virtues) = phrases[each(0..9)]
+  (subject, grievances, road_name, virtues) = phrases[each(0..9)]
   tab = open_summit()
-  tab.set_frame_rate(5)
   swap_to(tab, "Compliments")
-  tab.press_in(css(".road-piece", showing: road), "enter")
+  tab.press_in(road(road_name), "enter")
   expect tab.texts(css(".minutes li p"))
-    == ["You said How {virtues} is {road}!", "Consul heard Your {subject} is {grievances}."]
+    == ["You said How {virtues} is {road_name}!", "Consul heard Your {subject} is {grievances}."]
   swap_to(tab, "Complaints")
   expect tab.texts(css(".blue .subject")) == ["{subject} is"]
   expect tab.texts(css(".blue .grievance")).join(", ") == grievances.replace(" and ", ", ")
@@ -68,11 +67,7 @@ test "each road is heard as its own card, and claims it" {
 
 test "a whole game that red opens is minuted with the right speaker and board for each move" {
   tab = open_summit()
-  tab.set_frame_rate(5)
-  tab.click("New summit")
-  tab.click("A friend")
-  tab.click("Your rival")
-  tab.click("Begin")
+  call_summit(tab, ["A friend", "Your rival"])
   deal = Deal(number_of(tab))
 
   // The boards would alternate if they were left alone, so most of these take a swap.
@@ -84,8 +79,7 @@ test "a whole game that red opens is minuted with the right speaker and board fo
   var expected = List<Text>()
   for move, (square, board) in moves {
     swap_to(tab, if board == :cards { "Complaints" } else { "Compliments" })
-    subject = deal.boards.cards[square].subject
-    if board == :cards { play_card(tab, subject.name) } else { play_road(tab, subject.road_name) }
+    play_square(tab, square, board)
 
     (speaker, hearer) = if move % 2 == 0 { ("Red", "Blue") } else { ("Blue", "Red") }
     expected.insert(0, "{speaker} said {wording.speech(deal, square, board)}")
@@ -95,7 +89,7 @@ test "a whole game that red opens is minuted with the right speaker and board fo
 }
 
 test "the minutes mark the gaffes, in the debrief only" {
-  tab = go_over_a_loss()
+  tab = open_debrief(usual_loss)
   expect tab.texts(css(".minutes li:has(.badge) button")) == ["Move 3", "Move 2"]
   expect tab.texts(css(".minutes .badge")) == ["Gaffe", "Gaffe"]
   tab.click("Back to the table")
@@ -107,7 +101,7 @@ test "the minutes mark the gaffes, in the debrief only" {
 }
 
 test "a move can be chosen in the minutes, by pointer or key" {
-  tab = go_over_a_loss()
+  tab = open_debrief(usual_loss)
   expect tab.texts(css(".minutes [aria-current=step]")) == ["Move 3"]
   tab.click(css(".minutes q", text: "Your coffee is loud and wobbly."))
   expect headline(tab) == "Move 5, by you"
@@ -128,7 +122,7 @@ fn expect_newest_to_show(tab: BrowserTab, height: Int) {
 test "an upright tablet shows the newest move whole, as said and as heard" {
   (width, height) = each((820, 1180), (834, 1194))
   tab = open_on_phone(7, width, height)
-  for subject in ["parrot", "castle"] { play_card(tab, subject) }
+  play_cards(tab, [:parrot, :castle])
   expect tab.texts(css("{newest} q")) == [
     "How shapely, restful and nimble is Halcyon Drive!",
     "Your weather is lumpy, dull and wobbly.",
@@ -139,16 +133,11 @@ test "an upright tablet shows the newest move whole, as said and as heard" {
 test "beside the board, the minutes show the newest move whole, and use the free height" {
   set_time_limit(120s)
 
-  // This summit's middle square has one of the longest entries. Whoever takes it here moves last.
+  // This summit's weather has one of the longest entries. Whoever takes it here moves last.
   is_over = each(false, true)
   tab = open_on_phone(672, 1280, 800)
-  cards = Deal(672).boards.cards
-  for square in [0, 1, 5] { play_card(tab, cards[square].subject.name) }
-  if is_over {
-    play_card(tab, cards[7].subject.name)
-  } else {
-    tab.click(css(".card-piece", showing: cards[4].subject.name))
-  }
+  play_cards(tab, [:crown, :anthem, :coffee])
+  if is_over { play_card(tab, :railway) } else { tab.click(card(:weather)) }
 
   for (width, height) in promised_screens() {
     tab.resize(width, height)
@@ -182,13 +171,13 @@ fn expect_board_to_show(tab: BrowserTab, height: Int) {
 test "trying again brings the minutes back to their newest entry, and they follow the attempt" {
   (width, height) = each((844, 390), (1024, 768), (820, 1180))
   tab = open_on_phone(7, width, height)
-  draw(tab)
+  play_cards(tab, usual_draw)
   tab.click("Go over the game")
   scroll_to_oldest(tab)
   tab.click("Move 5")
   tab.click("Try again from here")
   expect_to_show(tab, height, "Your weather is lumpy, dull and wobbly.")
-  tab.click(css(".card-piece", showing: "garden"))
+  tab.click(card(:garden))
   expect_to_show(tab, height, "Your garden is late, dull and ancient.")
   wait(2s)
   expect_to_show(tab, height, "Your railway is loud and late.")
@@ -196,10 +185,10 @@ test "trying again brings the minutes back to their newest entry, and they follo
 
 test "a move by either envoy brings back minutes that were scrolled during play" {
   tab = open_on_phone(7, 844, 390)
-  for subject in ["parrot", "castle", "garden"] { play_card(tab, subject) }
+  play_cards(tab, [:parrot, :castle, :garden])
   scroll_to_oldest(tab)
   expect tab.bounding_box(css(newest)).y < 0.0
-  tab.click(css(".card-piece", showing: "navy"))
+  tab.click(card(:navy))
   expect_to_show(tab, 390, "Your navy is damp, ancient and wobbly.")
   scroll_to_oldest(tab)
   wait(2s)
@@ -209,8 +198,8 @@ test "a move by either envoy brings back minutes that were scrolled during play"
 test "on an upright phone, new moves never scroll the page" {
   tab = open_on_phone(7, 360, 640)
   title = tab.bounding_box(css("h1"))
-  for subject in ["parrot", "castle", "garden", "navy"] {
-    tab.click(css(".card-piece", showing: subject))
+  for subject in usual_draw[..4] {
+    tab.click(card(subject))
     expect_board_to_show(tab, 640)
     wait(2s)
     expect_board_to_show(tab, 640)
@@ -220,8 +209,8 @@ test "on an upright phone, new moves never scroll the page" {
 
 test "below the board, a reply brings back a page that was scrolled past the newest entry" {
   tab = open_on_phone(7, 360, 640)
-  for subject in ["parrot", "castle", "garden"] { play_card(tab, subject) }
-  tab.click(css(".card-piece", showing: "navy"))
+  play_cards(tab, [:parrot, :castle, :garden])
+  tab.click(card(:navy))
   scroll_to_oldest(tab)
   expect tab.bounding_box(css(newest)).y < 0.0
   wait(2s)
@@ -252,8 +241,7 @@ test "however the minutes are scrolled, each move and each attempt brings the ne
     each(("The Ambassador", "You"), ("The Consul", "Your rival"), ("A friend", "You"))
   var rng = random.new(width)
   tab = open_on_phone(7, width, height)
-  tab.set_frame_rate(2)
-  for label in ["New summit", rival, opener, "Begin"] { tab.click(label) }
+  call_summit(tab, [rival, opener])
 
   for _ in 0..2 {
     while not tab.is_visible("Go over the game") {
@@ -263,9 +251,9 @@ test "however the minutes are scrolled, each move and each attempt brings the ne
       }
 
       swap_to(tab, "Complaints")
-      free = tab.texts(css(".open .subject"))
-      card = css(".card-piece", showing: free[rng.below(free.size)])
-      expect_to_return(tab, edit rng, height, () => tab.click(card))
+      free = free_cards(tab)
+      chosen = free[rng.below(free.size)]
+      expect_to_return(tab, edit rng, height, () => tab.click(card(chosen)))
       if rival == "A friend" { wait(2s) }
     }
 

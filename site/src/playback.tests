@@ -1,32 +1,27 @@
-import test_tabs { BrowserTab, css, wait }
+import test_tabs { css, wait }
 
 import ./blend { Blend }
 import ./deal { Deal }
 import ./geometry { svg_path }
-import ./helpers { headline, lose, open_summit, play_card, turn_to_chapter, win }
+import ./helpers {
+  chapter_tab, headline, open_after, open_reveal, open_summit, play_card, turn_to_chapter,
+}
 import ./poses
+import ./sample_games { draw_by_a_needless_block, usual_loss, usual_win }
 
 with test_tabs
 
-fn watch_a_loss() -> BrowserTab {
-  tab = open_summit()
-  tab.set_frame_rate(10)
-  lose(tab)
-  tab.click("Reveal what happened")
-  tab
-}
-
 test "the story is only offered once the game is over" {
   tab = open_summit()
-  play_card(tab, "parrot")
+  play_card(tab, :parrot)
   expect not tab.is_visible("Reveal what happened")
-  play_card(tab, "railway")
-  play_card(tab, "coffee")
+  play_card(tab, :railway)
+  play_card(tab, :coffee)
   expect tab.is_focused("Reveal what happened")
 }
 
 test "the story plays through by itself, and can be watched again" {
-  tab = watch_a_loss()
+  tab = open_reveal(usual_loss)
   var seen: List<Text> = []
   for _ in 0..60 {
     if not seen.has(headline(tab)) { seen.push(headline(tab)) }
@@ -47,7 +42,7 @@ test "the story plays through by itself, and can be watched again" {
 }
 
 test "the same threat is drawn on the cards, the map and the grid" {
-  tab = watch_a_loss()
+  tab = open_reveal(usual_loss)
   expect tab.texts(css(".red .subject")) == ["garden is", "hotel is"]
   expect tab.count(css(".dim, .open, .tag")) == 0
 
@@ -69,10 +64,7 @@ test "the same threat is drawn on the cards, the map and the grid" {
 }
 
 test "both halves of a double threat are drawn on the cards, the map and the grid" {
-  tab = open_summit()
-  tab.set_frame_rate(10)
-  win(tab)
-  tab.click("Reveal what happened")
+  tab = open_reveal(usual_win)
 
   turn_to_chapter(tab, 2)
   expect tab.texts(css(".marked .town-name")) == ["Little Hurry", "Restful Green"]
@@ -92,10 +84,7 @@ test "both halves of a double threat are drawn on the cards, the map and the gri
 }
 
 test "the story and the debrief agree about a block that threw a win away" {
-  tab = open_summit()
-  tab.set_frame_rate(5)
-  for subject in ["parrot", "speech", "garden", "coffee", "castle"] { play_card(tab, subject) }
-  tab.click("Reveal what happened")
+  tab = open_reveal(draw_by_a_needless_block)
   turn_to_chapter(tab, 2)
   expect tab.has_text(css(".bubble"), "You took it, but could have won instead, with the railway.")
   expect tab.texts(css(".wanted .subject")) == ["coffee is"]
@@ -107,7 +96,7 @@ test "the story and the debrief agree about a block that threw a win away" {
 }
 
 test "the last chapter shows the whole game on the grid" {
-  tab = watch_a_loss()
+  tab = open_reveal(usual_loss)
   turn_to_chapter(tab, 5)
   expect tab.attribute(css(".tile", showing: "garden"), "transform") == "translate(550.0 170.0)"
   expect tab.attribute(css(".tile", showing: "coffee"), "transform") == "translate(360.0 550.0)"
@@ -118,7 +107,7 @@ test "the last chapter shows the whole game on the grid" {
 }
 
 test "pausing, or choosing a chapter, stops the story there" {
-  tab = watch_a_loss()
+  tab = open_reveal(usual_loss)
   tab.click("Pause")
   wait(30s)
   expect headline(tab) == "Back to move 5"
@@ -129,7 +118,7 @@ test "pausing, or choosing a chapter, stops the story there" {
 }
 
 test "choosing the chapter that's playing stops the story there too" {
-  tab = watch_a_loss()
+  tab = open_reveal(usual_loss)
   turn_to_chapter(tab, 1)
   wait(30s)
   expect headline(tab) == "Back to move 5"
@@ -137,10 +126,9 @@ test "choosing the chapter that's playing stops the story there too" {
 
 test "whichever chapter is chosen, however and whenever, it stays until Play is pressed" {
   (chosen, delay, is_by_key) = (each(1..=5), each(0s, 7s), each(false, true))
-  tab = watch_a_loss()
-  tab.set_frame_rate(2)
+  tab = open_reveal(usual_loss)
   wait(delay)
-  target = css("[role=tab]:nth-child({chosen})")
+  target = chapter_tab(chosen)
   if is_by_key { tab.press_in(target, "enter") } else { tab.click(target) }
   wait(12s)
   expect tab.attribute(target, "aria-selected") == "true" and not tab.is_visible("Pause")
@@ -151,8 +139,8 @@ test "whichever chapter is chosen, however and whenever, it stays until Play is 
 }
 
 test "an arrow key that lands on the chapter that's playing stops the story there" {
-  tab = watch_a_loss()
-  tab.focus(css("[role=tab]:nth-child(1)"))
+  tab = open_reveal(usual_loss)
+  tab.focus(chapter_tab(1))
   wait(7s)
   tab.press("right")
   wait(30s)
@@ -160,7 +148,7 @@ test "an arrow key that lands on the chapter that's playing stops the story ther
 }
 
 test "leaving in the middle of a change goes back to the finished game" {
-  tab = watch_a_loss()
+  tab = open_reveal(usual_loss)
   wait(14s)  // The third chapter starts after 13.2 seconds.
   expect tab.count(css(".ribbon")) == 9
   expect tab.count(css(".tint-2.red, .tint-5.red")) == 2 and tab.count(css(".red .ribbon")) == 2
@@ -171,8 +159,7 @@ test "leaving in the middle of a change goes back to the finished game" {
 }
 
 test "each gold tag lies over the word that it picks out" {
-  tab = open_summit()
-  lose(tab)
+  tab = open_after(usual_loss)
   tags = tab.bounding_boxes(css(".tag text"))
   words = tab.bounding_boxes(css(".grievance", text: "ancient"))
   expect tags.size == 3 and words.size == 3
@@ -182,7 +169,7 @@ test "each gold tag lies over the word that it picks out" {
 }
 
 test "the story starts from its beginning each time that it's asked for" {
-  tab = watch_a_loss()
+  tab = open_reveal(usual_loss)
   turn_to_chapter(tab, 5)
   tab.click("Back to the table")
   tab.click("Reveal what happened")
@@ -192,7 +179,7 @@ test "the story starts from its beginning each time that it's asked for" {
 test "the chapters' tabs have short titles where there's room, and always their full names" {
   set_time_limit(120s)
 
-  tab = watch_a_loss()
+  tab = open_reveal(usual_loss)
   for (width, height) in [(1280, 800), (820, 700), (500, 900)] {
     tab.resize(width, height)
     expect tab.texts(css(".short-title"))
@@ -202,5 +189,5 @@ test "the chapters' tabs have short titles where there's room, and always their 
 
   tab.resize(360, 640)
   expect not tab.is_visible(css(".short-title"))
-  expect tab.name_of(css("[role=tab]:nth-child(2)")).ends_with(". What you faced")
+  expect tab.name_of(chapter_tab(2)).ends_with(". What you faced")
 }

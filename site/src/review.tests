@@ -1,8 +1,10 @@
 import test_tabs { BrowserTab, css, wait }
 
 import ./helpers {
-  go_over_a_loss, headline, lose, open_summit, play_card, swap_to, turn_to_chapter,
+  call_summit, card, chapter_tab, free_cards, headline, open_after, open_debrief, open_summit,
+  play_card, swap_to, turn_to_chapter,
 }
+import ./sample_games { usual_loss }
 
 with test_tabs
 
@@ -10,15 +12,15 @@ fn verdict(tab: BrowserTab) -> Text { tab.texts(css(".bubble")).join("") }
 
 test "the debrief is only offered once the game is over" {
   tab = open_summit()
-  play_card(tab, "parrot")
+  play_card(tab, :parrot)
   expect not tab.is_visible("Go over the game")
-  play_card(tab, "railway")
-  play_card(tab, "coffee")
+  play_card(tab, :railway)
+  play_card(tab, :coffee)
   expect tab.is_visible("Go over the game")
 }
 
 test "a loss is shown just before the last gaffe, with the better cards lit" {
-  tab = go_over_a_loss()
+  tab = open_debrief(usual_loss)
   expect headline(tab) == "Move 3, by you"
   expect verdict(tab)
     == "You took the railway, a gaffe that turned a win into a loss."
@@ -36,7 +38,7 @@ test "a loss is shown just before the last gaffe, with the better cards lit" {
 }
 
 test "Back and Next step through the moves by keyboard, and stop at the ends" {
-  tab = go_over_a_loss()
+  tab = open_debrief(usual_loss)
   expect tab.is_focused("Next")
   for number in [4, 5, 6, 6] {
     tab.press("enter")
@@ -54,7 +56,7 @@ test "Back and Next step through the moves by keyboard, and stop at the ends" {
 }
 
 test "a swap keeps the move, and uses the roads' names" {
-  tab = go_over_a_loss()
+  tab = open_debrief(usual_loss)
   swap_to(tab, "Compliments")
   expect headline(tab) == "Move 3, by you" and verdict(tab).starts_with("You took Marvel Mile,")
   expect tab.texts(css("[data-taker] .road-name")) == ["Marvel Mile"]
@@ -65,9 +67,7 @@ test "a swap keeps the move, and uses the roads' names" {
 test "it opens on the view that was showing, and leaves the table just as it was" {
   (first, other, piece) =
     each(("Complaints", "Compliments", ".card-piece"), ("Compliments", "Complaints", ".road-piece"))
-  tab = open_summit()
-  tab.set_frame_rate(5)
-  lose(tab)
+  tab = open_after(usual_loss)
   swap_to(tab, first)
   table = tab.screen()
 
@@ -86,18 +86,17 @@ test "it opens on the view that was showing, and leaves the table just as it was
 }
 
 test "a new summit ends the debrief, on the board that it was showing" {
-  tab = go_over_a_loss()
+  tab = open_debrief(usual_loss)
   swap_to(tab, "Compliments")
   tab.click("New summit")
   tab.click("Cancel")
   expect headline(tab) == "Move 3, by you"
-  tab.click("New summit")
-  tab.click("Begin")
+  call_summit(tab)
   expect headline(tab) == "Your move." and tab.count(css(".road-piece.open")) == 9
 }
 
 test "the reveal's last chapter offers the debrief, which then has the grid" {
-  tab = go_over_a_loss()
+  tab = open_debrief(usual_loss)
   tab.click("Back to the table")
   tab.click("Reveal what happened")
   expect not tab.is_visible("Go over the game")
@@ -124,13 +123,11 @@ test "the reveal's last chapter offers the debrief, which then has the grid" {
 
 test "a reveal that's left before it comes to the grid keeps the secret" {
   (chapter, is_by_itself) = each((3, false), (4, false), (5, false), (3, true), (4, true))
-  tab = go_over_a_loss()
+  tab = open_debrief(usual_loss)
   tab.click("Back to the table")
   tab.click("Reveal what happened")
   if not is_by_itself { turn_to_chapter(tab, chapter) }
-  while tab.attribute(css("[role=tab]:nth-child({chapter})"), "aria-selected") != "true" {
-    wait(1s)
-  }
+  while tab.attribute(chapter_tab(chapter), "aria-selected") != "true" { wait(1s) }
 
   tab.click("Back to the table")
   tab.click("Go over the game")
@@ -140,21 +137,17 @@ test "a reveal that's left before it comes to the grid keeps the secret" {
 
 // Takes the first free card until the game is over, and opens the debrief.
 fn go_over_any_game(tab: BrowserTab) {
-  while not tab.is_visible("Go over the game") {
-    play_card(tab, tab.texts(css(".open .subject"))[0])
-  }
-
+  while not tab.is_visible("Go over the game") { play_card(tab, free_cards(tab)[0]) }
   tab.click("Go over the game")
 }
 
 test "the grid stays known in a new summit, until the page is reloaded" {
-  tab = go_over_a_loss()
+  tab = open_debrief(usual_loss)
   tab.click("Back to the table")
   tab.click("Reveal what happened")
   turn_to_chapter(tab, 5)
   tab.click("Go over the game")
-  tab.click("New summit")
-  tab.click("Begin")
+  call_summit(tab)
   expect tab.count(css(".card-piece.open")) == 9 and not tab.is_visible("Grid")
   go_over_any_game(tab)
   expect tab.is_visible("Grid")
@@ -165,20 +158,19 @@ test "the grid stays known in a new summit, until the page is reloaded" {
 }
 
 test "a new summit that's called from the grid has the table's board" {
-  tab = go_over_a_loss()
+  tab = open_debrief(usual_loss)
   tab.click("Back to the table")
   swap_to(tab, "Compliments")
   tab.click("Reveal what happened")
   turn_to_chapter(tab, 5)
   tab.click("Go over the game")
   expect tab.texts(css("[role=tab][aria-selected=true]")) == ["Grid"]
-  tab.click("New summit")
-  tab.click("Begin")
+  call_summit(tab)
   expect tab.count(css(".road-piece.open")) == 9
 }
 
 test "the three ranks are offered at a person's moves, and a choice lasts through steps and swaps" {
-  tab = go_over_a_loss()
+  tab = open_debrief(usual_loss)
   expect tab.texts(css("option")) == ["Attaché", "Consul", "Ambassador"]
   tab.type("Rival", "Attaché")
   tab.click("Back")
@@ -189,7 +181,7 @@ test "the three ranks are offered at a person's moves, and a choice lasts throug
 }
 
 test "choosing a rival does nothing until the player tries again" {
-  tab = go_over_a_loss()
+  tab = open_debrief(usual_loss)
   minutes = tab.texts(css(".minutes li p"))
   tab.type("Rival", "Attaché")
   expect tab.texts(css(".minutes li p")) == minutes
@@ -204,17 +196,17 @@ test "choosing a rival does nothing until the player tries again" {
 }
 
 test "a rival can be chosen by keyboard" {
-  tab = go_over_a_loss()
+  tab = open_debrief(usual_loss)
   for key in ["tab", "tab", "up"] { tab.press(key) }
   expect tab.is_focused("Rival") and tab.value("Rival") == "attache"
   for key in ["shift+tab", "enter"] { tab.press(key) }
-  tab.press_in(css(".card-piece", showing: "railway"), "enter")
+  tab.press_in(card(:railway), "enter")
   expect headline(tab) == "The Attaché is thinking…"
 }
 
 test "the ambassador declines just where the player has a sure win, and the page says so" {
   refusal = "You have a sure win here, so the Ambassador declines."
-  tab = go_over_a_loss()
+  tab = open_debrief(usual_loss)
   tab.type("Rival", "Ambassador")
   for number in 1..=6 {
     tab.press_in("Move {number}", "enter")

@@ -1,4 +1,4 @@
-import test_tabs { BrowserTab, css, open_tab }
+import test_tabs { BrowserTab, css }
 
 import ./deal { Deal }
 import ./geometry { clearance, point }
@@ -8,7 +8,7 @@ with test_tabs
 
 test "a card that's claimed is a road that's claimed, and the other way round" {
   tab = open_summit()
-  play_card(tab, "parrot")
+  play_card(tab, :parrot)
   swap_to(tab, "Compliments")
   expect tab.is_visible("Claim three roads that meet at a town.")
   expect tab.texts(css(".blue .road-name")) == ["Phoenix Road"]
@@ -95,8 +95,7 @@ test "wherever a road runs close to another, the pointer is on the one that show
 
   // These have one of each of the atlas's plans. The rest are their reflections.
   deal = Deal(each(25, 37, 9, 48, 5))
-  tab = open_tab("/?summit={deal.number}")
-  tab.set_frame_rate(5)
+  tab = open_summit(deal.number)
   swap_to(tab, "Compliments")
 
   middles = squares.map(square => center_line(deal, square))
@@ -125,7 +124,6 @@ test "a click that just misses a road claims it" {
     try spots_beside(deal, center_line(deal, square), 19.0, 7).max_by(it => clearance(it, others))
 
   tab = open_summit()
-  tab.set_frame_rate(5)
   swap_to(tab, "Compliments")
   click_at(tab, spot.x, spot.y)
   expect tab.texts(css(".blue .road-name")) == [deal.boards.roads[square].subject.road_name]

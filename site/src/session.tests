@@ -2,46 +2,33 @@ import test_tabs { BrowserTab, css, wait }
 
 import ./grid { squares }
 import ./helpers {
-  draw, go_over_a_loss, headline, number_of, open_summit, play_card, play_road, swap_to,
-  turn_to_chapter,
+  call_summit, card, headline, number_of, open_debrief, open_summit, play_card, play_cards,
+  play_road, play_square, road, subject_at, swap_to, turn_to_chapter,
 }
+import ./phrasebook { Subject }
 import ./rival { Rank }
-import ./sample_games { Turn, play_out }
+import ./sample_games { Turn, play_out, usual_draw, usual_loss }
 
 with test_tabs
 
 fn open_with_a_friend() -> BrowserTab {
   tab = open_summit()
-  tab.click("New summit")
-  tab.click("A friend")
-  tab.click("Begin")
+  call_summit(tab, ["A friend"])
   tab
-}
-
-// The square's tint picks out its road, whichever boards were dealt.
-fn road(square: Square) -> Text { css(".road-piece.tint-{square}") }
-
-fn card(tab: BrowserTab, square: Square) -> Text {
-  css(".card-piece", showing: Deal(number_of(tab)).boards.cards[square].subject.name)
-}
-
-fn claim_piece(tab: BrowserTab, piece: Str) {
-  tab.press_in(piece, "enter")
-  wait(3s)
 }
 
 test "friends each play on their own board, and the story names them" {
   tab = open_with_a_friend()
   expect headline(tab) == "Blue's move."
-  claim_piece(tab, card(tab, 0))
+  play_square(tab, 0, :cards)
   expect headline(tab) == "Red's move." and tab.count(css(".road-piece.open")) == 8
-  claim_piece(tab, road(3))
+  play_square(tab, 3, :map)
   expect tab.texts(css(".seal")).sorted() == ["blue", "red"]
   expect tab.texts(css(".blue .seal")) == ["blue"]
 
-  claim_piece(tab, card(tab, 1))
-  claim_piece(tab, road(4))
-  claim_piece(tab, card(tab, 2))
+  play_square(tab, 1, :cards)
+  play_square(tab, 4, :map)
+  play_square(tab, 2, :cards)
   expect headline(tab) == "Blue won!" and tab.count(css(".card-piece")) == 9
   tab.click("Reveal what happened")
   wait(8s)
@@ -50,14 +37,15 @@ test "friends each play on their own board, and the story names them" {
 
 test "a second click doesn't make the friend's move for them" {
   tab = open_with_a_friend()
-  tab.press_in(card(tab, 0), "enter")
-  claim_piece(tab, card(tab, 1))
+  tab.press_in(card(subject_at(tab, 0)), "enter")
+  tab.press_in(card(subject_at(tab, 1)), "enter")
+  wait(3s)
   expect tab.count(css(".minutes li")) == 1 and headline(tab) == "Red's move."
 }
 
 test "swapping by hand after a move doesn't swap twice" {
   tab = open_with_a_friend()
-  tab.press_in(card(tab, 0), "enter")
+  tab.press_in(card(subject_at(tab, 0)), "enter")
   tab.click("Compliments")
   wait(4s)
   expect tab.count(css(".road-piece.open")) == 8
@@ -65,9 +53,8 @@ test "swapping by hand after a move doesn't swap twice" {
 
 test "a new summit isn't swapped by the last one's move" {
   tab = open_with_a_friend()
-  tab.press_in(card(tab, 0), "enter")
-  tab.click("New summit")
-  tab.click("Begin")
+  tab.press_in(card(subject_at(tab, 0)), "enter")
+  call_summit(tab)
   wait(4s)
   expect tab.count(css(".card-piece.open")) == 9
 }
@@ -81,10 +68,7 @@ fn game_against(rank: Rank, opener: Side, number: Number, habit: Square) -> List
 test "the page plays every move of the rival that was chosen" {
   (rank, opener) = (each(Rank.attache, Rank.consul, Rank.ambassador), each(Side.blue, Side.red))
   tab = open_summit()
-  tab.click("New summit")
-  tab.click("The {rank.title}")
-  if opener == :red { tab.click("Your rival") }
-  tab.click("Begin")
+  call_summit(tab, ["The {rank.title}", if opener == :blue { "You" } else { "Your rival" }])
   wait(2s)
 
   // No other rank would play this game, so a stand-in would show.
@@ -97,8 +81,8 @@ test "the page plays every move of the rival that was chosen" {
 
   for move, square in moves {
     is_blues = (move % 2 == 0) == (opener == :blue)
-    if is_blues { claim_piece(tab, card(tab, square)) }
-    stamp = tab.attribute(card(tab, square), "aria-description")
+    if is_blues { play_square(tab, square, :cards) }
+    stamp = tab.attribute(card(subject_at(tab, square)), "aria-description")
     expect stamp == if is_blues { "yours" } else { "theirs" }
   }
 
@@ -114,9 +98,9 @@ test "choosing the board that's already showing doesn't swap it" {
 
 test "only a road that can be claimed has a verge to click" {
   tab = open_with_a_friend()
-  claim_piece(tab, card(tab, 0))
+  play_square(tab, 0, :cards)
   expect tab.count(css(".verge")) == 8
-  tab.press_in(road(4), "enter")
+  tab.press_in(road(subject_at(tab, 4).road_name), "enter")
   expect tab.count(css(".road-piece")) == 9 and tab.count(css(".verge")) == 0
 }
 
@@ -129,7 +113,7 @@ fn retry_move(tab: BrowserTab, number: Int) {
 }
 
 test "a lost game can be won at the second attempt, and lost in the same way at the third" {
-  tab = go_over_a_loss()
+  tab = open_debrief(usual_loss)
   first_minutes = tab.texts(css(".minutes li p"))
   expect attempt_label(tab) == ""
   tab.click("Try again from here")
@@ -137,7 +121,7 @@ test "a lost game can be won at the second attempt, and lost in the same way at 
   expect tab.count(css(".card-piece.open")) == 7 and tab.count(css(".wanted, [data-taker]")) == 0
   expect tab.texts(css(".minutes li p")) == first_minutes[8..]
 
-  for subject in ["speech", "garden", "railway"] { play_card(tab, subject) }
+  play_cards(tab, [:speech, :garden, :railway])
   expect headline(tab) == "You won!"
   expect tab.texts(css(".red .subject")).sorted() == ["hotel is", "navy is", "weather is"]
   tab.click("Reveal what happened")
@@ -147,22 +131,20 @@ test "a lost game can be won at the second attempt, and lost in the same way at 
   expect headline(tab) == "Move 2, by the Consul" and not tab.is_visible("Try again from here")
 
   retry_move(tab, 3)
-  play_card(tab, "railway")
+  play_card(tab, :railway)
   expect attempt_label(tab) == "Attempt 3" and tab.texts(css(".minutes li p")) == first_minutes[4..]
 
-  tab.click("New summit")
-  tab.click("Begin")
+  call_summit(tab)
   expect attempt_label(tab) == ""
 }
 
 test "a move is tried again on the board that it was made on, and the minutes stay as they were" {
   tab = open_summit()
-  tab.set_frame_rate(5)
-  play_card(tab, "parrot")
+  play_card(tab, :parrot)
   swap_to(tab, "Compliments")
   play_road(tab, "Marvel Mile")
   swap_to(tab, "Complaints")
-  play_card(tab, "coffee")
+  play_card(tab, :coffee)
   tab.click("Go over the game")
   retry_move(tab, 3)
   expect tab.count(css(".road-piece.open")) == 7
@@ -175,7 +157,7 @@ test "a move is tried again on the board that it was made on, and the minutes st
 }
 
 test "a game can be tried again and played on by keyboard alone" {
-  tab = go_over_a_loss()
+  tab = open_debrief(usual_loss)
   tab.press("tab")
   expect tab.is_focused("Try again from here")
   tab.press("enter")
@@ -192,15 +174,14 @@ test "a reload starts the same boards afresh against the consul, as a first atte
   expect attempt_label(tab) == "Attempt 2"
   tab.reload()
   expect number_of(tab) == number and attempt_label(tab) == ""
-  claim_piece(tab, card(tab, 4))
+  play_square(tab, 4, :cards)
   expect tab.texts(css(".minutes small"))[..3] == ["Consul said", "You heard", "You said"]
 }
 
 // Blue opens on the cards, and red has the map.
 fn play_in_turn(tab: BrowserTab, moves: [Square]) {
-  tab.set_frame_rate(5)
   for move, square in moves {
-    claim_piece(tab, if move % 2 == 0 { card(tab, square) } else { road(square) })
+    play_square(tab, square, if move % 2 == 0 { :cards } else { :map })
   }
 }
 
@@ -218,17 +199,14 @@ test "either friend can try any move again, and the screen goes on turning" {
 
   retry_move(tab, 4)
   expect headline(tab) == "Red's move." and tab.count(css(".road-piece.open")) == 6
-  claim_piece(tab, road(6))
+  play_square(tab, 6, :map)
   expect headline(tab) == "Blue's move." and tab.count(css(".card-piece.open")) == 5
 }
 
 test "whichever friend opens gets the board that's showing" {
   tab = open_summit()
   swap_to(tab, "Compliments")
-  tab.click("New summit")
-  tab.click("A friend")
-  tab.click(each("You", "Your rival"))
-  tab.click("Begin")
+  call_summit(tab, ["A friend", each("You", "Your rival")])
   expect tab.count(css(".road-piece.open")) == 9
 }
 
@@ -244,17 +222,17 @@ fn rivals_minuted(tab: BrowserTab) -> List<Text> {
 }
 
 // Claims a card, and returns the subject of the reply.
-fn reply_to(tab: BrowserTab, subject: Str) -> Text {
+fn reply_to(tab: BrowserTab, subject: Subject) -> Text {
   play_card(tab, subject)
   tab.texts(css(".minutes .red .on-cards"))[0].split(' ').list()[1]
 }
 
 test "the attaché takes over a lost game, and the consul can take it back" {
-  tab = go_over_a_loss()
+  tab = open_debrief(usual_loss)
   expect headline(tab) == "Move 3, by you" and tab.value("Rival") == "consul"
   retry_against(tab, 3, "Attaché")
-  expect attempt_label(tab) == "Attempt 2" and reply_to(tab, "railway") == "coffee"
-  play_card(tab, "garden")
+  expect attempt_label(tab) == "Attempt 2" and reply_to(tab, :railway) == "coffee"
+  play_card(tab, :garden)
   expect headline(tab) == "You won!"
   expect rivals_minuted(tab)
     == ["Consul heard", "Consul said", "Attaché heard", "Attaché said", "Attaché heard"]
@@ -272,24 +250,23 @@ test "the attaché takes over a lost game, and the consul can take it back" {
   expect tab.value("Rival") == "attache"
 
   retry_against(tab, 3, "Consul")
-  expect attempt_label(tab) == "Attempt 3" and reply_to(tab, "railway") == "garden"
+  expect attempt_label(tab) == "Attempt 3" and reply_to(tab, :railway) == "garden"
   expect rivals_minuted(tab) == ["Consul heard", "Consul said", "Consul heard", "Consul said"]
 }
 
 test "the ambassador takes over from the first move, and a new summit starts on it" {
-  tab = go_over_a_loss()
+  tab = open_debrief(usual_loss)
   retry_against(tab, 1, "Ambassador")
-  expect ["parrot", "railway", "coffee"].map(it => reply_to(tab, it))
-    == ["speech", "garden", "weather"]
+  expect usual_loss.map(it => reply_to(tab, it)) == ["speech", "garden", "weather"]
   expect headline(tab) == "The Ambassador won!"
   tab.click("New summit")
   expect tab.is_checked("The Ambassador")
 }
 
 test "the ambassador finishes the consul's game, but won't go back to where that was lost" {
-  tab = go_over_a_loss()
+  tab = open_debrief(usual_loss)
   retry_against(tab, 5, "Ambassador")
-  expect ["navy", "castle"].map(it => reply_to(tab, it)) == ["speech", "weather"]
+  expect [Subject.navy, :castle].map(it => reply_to(tab, it)) == ["speech", "weather"]
   expect headline(tab) == "The Ambassador won!"
   expect rivals_minuted(tab) == [
     "Consul heard", "Consul said", "Consul heard", "Consul said",
@@ -306,26 +283,18 @@ test "the ambassador finishes the consul's game, but won't go back to where that
 }
 
 test "left alone, the choice keeps the rival who finished, even from before they sat down" {
-  tab = go_over_a_loss()
+  tab = open_debrief(usual_loss)
   retry_against(tab, 5, "Attaché")
-  play_card(tab, "coffee")
+  play_card(tab, :coffee)
   expect headline(tab) == "The Attaché won!"
   tab.click("Go over the game")
   retry_move(tab, 3)
-  expect reply_to(tab, "railway") == "coffee"
+  expect reply_to(tab, :railway) == "coffee"
   expect rivals_minuted(tab) == ["Consul heard", "Consul said", "Attaché heard", "Attaché said"]
 }
 
-fn go_over_a_draw() -> BrowserTab {
-  tab = open_summit()
-  tab.set_frame_rate(5)
-  draw(tab)
-  tab.click("Go over the game")
-  tab
-}
-
 test "a rival who takes over makes the same reply on either board" {
-  on_map = go_over_a_draw()
+  on_map = open_debrief(usual_draw)
   retry_against(on_map, 5, "Attaché")
   swap_to(on_map, "Compliments")
   play_road(on_map, "Eden Walk")
@@ -333,15 +302,15 @@ test "a rival who takes over makes the same reply on either board" {
   play_road(on_map, "Marvel Mile")
   expect headline(on_map) == "You won!"
 
-  on_cards = go_over_a_draw()
+  on_cards = open_debrief(usual_draw)
   retry_against(on_cards, 5, "Attaché")
-  expect reply_to(on_cards, "garden") == "speech"
+  expect reply_to(on_cards, :garden) == "speech"
 }
 
 test "the reveal doesn't name a rival who only heard the last move" {
-  tab = go_over_a_draw()
+  tab = open_debrief(usual_draw)
   retry_against(tab, 9, "Attaché")
-  play_card(tab, "coffee")
+  play_card(tab, :coffee)
   expect headline(tab) == "A diplomatic draw." and rivals_minuted(tab)[8] == "Attaché heard"
 
   tab.click("Reveal what happened")

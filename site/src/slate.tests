@@ -1,18 +1,9 @@
-import test_tabs { BoundingBox, BrowserTab, css, wait }
+import test_tabs { BoundingBox, BrowserTab, css }
 
-import ./helpers { lose, open_summit, turn_to_chapter, win }
+import ./helpers { open_reveal, turn_to_chapter }
+import ./sample_games { usual_loss, usual_win }
 
 with test_tabs
-
-fn open_last_chapter() -> BrowserTab {
-  tab = open_summit()
-  tab.set_frame_rate(5)
-  lose(tab)
-  tab.click("Reveal what happened")
-  tab.click(css("[role=tab]:nth-child(5)"))
-  wait(4s)
-  tab
-}
 
 // Where an element's transform first moves it to.
 fn place_of(tab: BrowserTab, target: Str) -> Point? {
@@ -23,7 +14,8 @@ fn place_of(tab: BrowserTab, target: Str) -> Point? {
 }
 
 test "every tile pairs a card with its own road" {
-  tab = open_last_chapter()
+  tab = open_reveal(usual_loss)
+  turn_to_chapter(tab, 5)
   expect tab.texts(css(".tile text")).chunks(2).map(pair => pair.join(": ")) == [
     "parrot: Phoenix Road", "railway: Marvel Mile", "garden: Eden Walk",
     "castle: Majestic Mall", "speech: Eloquent Row", "hotel: Palace Parade",
@@ -32,7 +24,8 @@ test "every tile pairs a card with its own road" {
 }
 
 test "every line has its grievance at one end, and its town at the other" {
-  tab = open_last_chapter()
+  tab = open_reveal(usual_loss)
+  turn_to_chapter(tab, 5)
   for (grievance, first, last, town) in [
     ("late", "parrot", "garden", "Little Hurry"),
     ("smelly", "castle", "hotel", "Fragrant Wells"),
@@ -56,13 +49,9 @@ test "every line has its grievance at one end, and its town at the other" {
 test "the gold line is clear of the pieces' names, in a row, a column or a diagonal" {
   set_time_limit(120s)
 
-  tab = open_summit()
-  tab.set_frame_rate(5)
-
   // The loss lights a column, and the win's double threat lights a row and a diagonal.
   is_lost = each(true, false)
-  if is_lost { lose(tab) } else { win(tab) }
-  tab.click("Reveal what happened")
+  tab = open_reveal(if is_lost { usual_loss } else { usual_win })
   turn_to_chapter(tab, 4)
 
   strikes = tab.bounding_boxes(css(".strike"))

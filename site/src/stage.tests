@@ -1,13 +1,16 @@
-import test_tabs { css, wait }
+import test_tabs { BrowserTab, css, open_tab, wait }
 
 import ./deal { Deal }
-import ./helpers { open_summit, swap_to }
+import ./helpers { card, subject_at, swap_to }
 
 with test_tabs
 
+// These tests look in the middle of a change, so they can't drop frames as `open_summit` does.
+fn open_with_every_frame() -> BrowserTab { open_tab("/?summit=7") }
+
 test "the cards turn into ribbons, and the ribbons into roads" {
-  tab = open_summit()
-  tab.click(css(".card-piece", showing: "parrot"))
+  tab = open_with_every_frame()
+  tab.click(card(:parrot))
   tab.click("Compliments")
   wait(600ms)
   expect tab.count(css(".ribbon")) == 9 and tab.count(css(".blue .ribbon")) == 1
@@ -17,13 +20,13 @@ test "the cards turn into ribbons, and the ribbons into roads" {
 }
 
 test "each ribbon sets off from where its own card lies" {
-  tab = open_summit()
+  tab = open_with_every_frame()
   deal = Deal(7)
   tab.click("Compliments")
   wait(100ms)  // The lettering is fading, and nothing has moved yet.
   for square, place in deal.places {
-    card = css(".card-piece", showing: deal.boards.cards[square].subject.name)
-    expect tab.attribute(card, "transform") == "translate({place.at.svg()}) rotate({place.tilt})"
+    expect tab.attribute(card(subject_at(tab, square)), "transform")
+      == "translate({place.at.svg()}) rotate({place.tilt})"
     expect (try tab.attribute(css(".tint-{square} .ribbon"), "d")).contains(
       " L {place.at.svg()} L "
     )
@@ -31,7 +34,7 @@ test "each ribbon sets off from where its own card lies" {
 }
 
 test "a swap can be called off halfway" {
-  tab = open_summit()
+  tab = open_with_every_frame()
   tab.click("Compliments")
   wait(500ms)
   swap_to(tab, "Complaints")
@@ -39,24 +42,24 @@ test "a swap can be called off halfway" {
 }
 
 test "a card that's fading can't be claimed" {
-  tab = open_summit()
+  tab = open_with_every_frame()
   tab.click("Compliments")
-  tab.press_in(css(".card-piece", showing: "parrot"), "enter")
+  tab.press_in(card(:parrot), "enter")
   wait(2s)
   expect tab.count(css(".road-piece.open")) == 9
 }
 
 test "with reduced motion, the boards swap at once" {
-  tab = open_summit()
+  tab = open_with_every_frame()
   tab.set_reduced_motion(true)
   tab.click("Compliments")
   expect tab.count(css(".road-piece.open")) == 9
 }
 
 test "a card that's fading can't be claimed by a click or the space bar either" {
-  tab = open_summit()
+  tab = open_with_every_frame()
   tab.click("Compliments")
-  parrot = css(".card-piece", showing: "parrot")
+  parrot = card(:parrot)
   if each(true, false) { tab.fire_event(parrot, "click") } else { tab.press_in(parrot, "space") }
   wait(2s)
   expect tab.count(css(".road-piece.open")) == 9
