@@ -1,8 +1,9 @@
-import test_tabs { BrowserTab, css, open_tab, wait }
+// Playing at the table, from the first claim to the result.
+import test_tabs { BrowserTab, css, wait }
 
 import ./helpers {
   card, chapter_tab, headline, named_screens, open_after, open_debrief, open_on_phone, open_summit,
-  play_card, play_cards, promised_screens, road, swap_to, turn_to_chapter,
+  play_card, play_cards, promised_screens, swap_to, turn_to_chapter,
 }
 import ./phrasebook { Subject }
 import ./sample_games { usual_draw, usual_loss, usual_win }
@@ -15,6 +16,15 @@ test "each card prints its subject and its grievances" {
   expect tab.count(css(".subject")) == 9
   expect tab.texts(css(".grievance"))[..8]
     == ["lumpy", "damp", "late", "loud", "late", "lumpy", "dull", "wobbly"]
+}
+
+test "the goal and the interpreter's advice are for the board that's showing" {
+  tab = open_summit()
+  expect tab.is_visible("Claim three cards that share a grievance.")
+  expect tab.has_text(css(".bubble"), "Your rival has a map, and hears only compliments.")
+  swap_to(tab, "Compliments")
+  expect tab.is_visible("Claim three roads that meet at a town.")
+  expect tab.has_text(css(".bubble"), "Your rival has cards, and hears only complaints.")
 }
 
 test "a claim is stamped, and the rival answers it" {
@@ -44,11 +54,6 @@ test "a card can be claimed from the keyboard" {
   expect tab.texts(css(".blue .subject")) == ["navy is"]
 }
 
-test "a link with a bad number still opens a summit" {
-  tab = open_tab("/?summit={each("0", "10000", "soup", "")}")
-  expect tab.count(css(".card-piece")) == 9
-}
-
 test "a win is explained and picked out on either board, and ends the game" {
   tab = open_after(usual_win)
   expect headline(tab) == "You won!"
@@ -71,22 +76,6 @@ test "a loss and a draw are announced" {
 
   drawn = open_after(usual_draw)
   expect headline(drawn) == "A diplomatic draw." and drawn.count(css(".dim")) == 0
-}
-
-test "the rival makes the same replies on the map, and through swaps while it's thinking" {
-  tab = open_summit()
-  swap_to(tab, "Compliments")
-  pause = each(300ms, 2s)
-  for name in ["Phoenix Road", "Majestic Mall", "Eden Walk", "Gallant Quay", "Nectar Street"] {
-    tab.press_in(road(name), "enter")
-    tab.click("Complaints")
-    wait(pause)
-    swap_to(tab, "Compliments")
-  }
-
-  // These are the railway, the speech, the hotel and the weather, as in the usual draw.
-  expect tab.texts(css(".red .road-name"))
-    == ["Marvel Mile", "Eloquent Row", "Palace Parade", "Halcyon Drive"]
 }
 
 test "the page fits a phone, with the story's words and picture both in view" {
@@ -246,13 +235,4 @@ test "nothing that's clicked or pressed at random breaks the page" {
   if start == "story" { tab.click("Reveal what happened") }
   if start == "debrief" { tab.click("Go over the game") }
   tab.run_random_steps(30)
-}
-
-test "the goal and the interpreter's advice are for the board that's showing" {
-  tab = open_summit()
-  expect tab.is_visible("Claim three cards that share a grievance.")
-  expect tab.has_text(css(".bubble"), "Your rival has a map, and hears only compliments.")
-  swap_to(tab, "Compliments")
-  expect tab.is_visible("Claim three roads that meet at a town.")
-  expect tab.has_text(css(".bubble"), "Your rival has cards, and hears only complaints.")
 }

@@ -67,6 +67,12 @@ pub fn open_debrief(game: [Subject]) -> BrowserTab {
   tab
 }
 
+pub fn open_with_a_friend() -> BrowserTab {
+  tab = open_summit()
+  call_summit(tab, ["A friend"])
+  tab
+}
+
 // Makes these choices in the New summit dialog, and begins.
 pub fn call_summit(tab: BrowserTab, choices: [Str] = []) {
   tab.click("New summit")
@@ -75,6 +81,8 @@ pub fn call_summit(tab: BrowserTab, choices: [Str] = []) {
 }
 
 pub fn headline(tab: BrowserTab) -> Text { tab.texts(css(".briefing h2")).join("") }
+
+pub fn attempt_label(tab: BrowserTab) -> Text { tab.texts(css(".attempt")).join("") }
 
 // The number of the summit that's on the page.
 pub fn number_of(tab: BrowserTab) -> Int {
@@ -121,6 +129,13 @@ pub fn play_square(tab: BrowserTab, square: Square, board: Board) {
   if board == :cards { play_card(tab, subject) } else { play_road(tab, subject.road_name) }
 }
 
+// Two friends take these squares. Blue opens on the cards, and red has the map.
+pub fn play_in_turn(tab: BrowserTab, moves: [Square]) {
+  for move, square in moves {
+    play_square(tab, square, if move % 2 == 0 { :cards } else { :map })
+  }
+}
+
 pub fn swap_to(tab: BrowserTab, board: Str) {
   tab.click(board)
   wait(2s)
@@ -131,4 +146,10 @@ pub fn chapter_tab(number: Int) -> Text { css("[role=tab]:nth-child({number})") 
 pub fn turn_to_chapter(tab: BrowserTab, number: Int) {
   tab.click(chapter_tab(number))
   wait(3s)
+}
+
+pub fn retry_move(tab: BrowserTab, number: Int) {
+  tab.press_in("Move {number}", "enter")
+  tab.click("Try again from here")
+  wait(2s)
 }

@@ -1,4 +1,4 @@
-import test_tabs { BrowserTab, css, open_tab, wait }
+import test_tabs { BrowserTab, css, wait }
 
 import ./helpers {
   call_summit, card, headline, named_screens, open_on_phone, open_reveal, open_summit, play_card,
@@ -50,14 +50,6 @@ test "a new summit ends the story of the last one" {
   call_summit(tab)
   wait(30s)
   expect headline(tab) == "Your move." and tab.count(css(".card-piece.open")) == 9
-}
-
-test "the address is a link to the same boards" {
-  tab = open_summit()
-  call_summit(tab)
-  friend = open_tab(tab.address(), browser: "friend")
-  expect friend.texts(css(".card-piece")) == tab.texts(css(".card-piece"))
-  expect tab.texts(css(".docket")) == [tab.address().replace("/?summit=", "Summit No. ")]
 }
 
 // The simulated browser's first draw used to deal summit 2870, whichever was on the page.

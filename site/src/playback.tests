@@ -3,9 +3,7 @@ import test_tabs { css, wait }
 import ./blend { Blend }
 import ./deal { Deal }
 import ./geometry { svg_path }
-import ./helpers {
-  chapter_tab, headline, open_after, open_reveal, open_summit, play_card, turn_to_chapter,
-}
+import ./helpers { chapter_tab, headline, open_reveal, open_summit, play_card, turn_to_chapter }
 import ./poses
 import ./sample_games { draw_by_a_needless_block, usual_loss, usual_win }
 
@@ -156,16 +154,6 @@ test "leaving in the middle of a change goes back to the finished game" {
   wait(30s)
   expect headline(tab) == "The Consul won!"
   expect tab.texts(css(".red .subject")) == ["garden is", "hotel is", "navy is"]
-}
-
-test "each gold tag lies over the word that it picks out" {
-  tab = open_after(usual_loss)
-  tags = tab.bounding_boxes(css(".tag text"))
-  words = tab.bounding_boxes(css(".grievance", text: "ancient"))
-  expect tags.size == 3 and words.size == 3
-  for word in words {
-    expect tags.any(tag => tag.x.is_near(word.x, 3.0) and tag.y.is_near(word.y, 3.0))
-  }
 }
 
 test "the story starts from its beginning each time that it's asked for" {

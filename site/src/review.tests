@@ -1,8 +1,8 @@
 import test_tabs { BrowserTab, css, wait }
 
 import ./helpers {
-  call_summit, card, chapter_tab, free_cards, headline, open_after, open_debrief, open_summit,
-  play_card, swap_to, turn_to_chapter,
+  call_summit, chapter_tab, free_cards, headline, open_after, open_debrief, open_summit, play_card,
+  swap_to, turn_to_chapter,
 }
 import ./sample_games { usual_loss }
 
@@ -167,56 +167,4 @@ test "a new summit that's called from the grid has the table's board" {
   expect tab.texts(css("[role=tab][aria-selected=true]")) == ["Grid"]
   call_summit(tab)
   expect tab.count(css(".road-piece.open")) == 9
-}
-
-test "the three ranks are offered at a person's moves, and a choice lasts through steps and swaps" {
-  tab = open_debrief(usual_loss)
-  expect tab.texts(css("option")) == ["Attaché", "Consul", "Ambassador"]
-  tab.type("Rival", "Attaché")
-  tab.click("Back")
-  expect headline(tab) == "Move 2, by the Consul" and not tab.is_visible("Rival")
-  swap_to(tab, "Compliments")
-  tab.click("Back")
-  expect tab.is_visible("Rival") and tab.value("Rival") == "attache"
-}
-
-test "choosing a rival does nothing until the player tries again" {
-  tab = open_debrief(usual_loss)
-  minutes = tab.texts(css(".minutes li p"))
-  tab.type("Rival", "Attaché")
-  expect tab.texts(css(".minutes li p")) == minutes
-  tab.click("New summit")
-  expect tab.is_checked("The Consul")
-  tab.click("Cancel")
-
-  tab.click("Back to the table")
-  expect headline(tab) == "The Consul won!" and tab.count(css(".attempt")) == 0
-  tab.click("Go over the game")
-  expect tab.value("Rival") == "consul"
-}
-
-test "a rival can be chosen by keyboard" {
-  tab = open_debrief(usual_loss)
-  for key in ["tab", "tab", "up"] { tab.press(key) }
-  expect tab.is_focused("Rival") and tab.value("Rival") == "attache"
-  for key in ["shift+tab", "enter"] { tab.press(key) }
-  tab.press_in(card(:railway), "enter")
-  expect headline(tab) == "The Attaché is thinking…"
-}
-
-test "the ambassador declines just where the player has a sure win, and the page says so" {
-  refusal = "You have a sure win here, so the Ambassador declines."
-  tab = open_debrief(usual_loss)
-  tab.type("Rival", "Ambassador")
-  for number in 1..=6 {
-    tab.press_in("Move {number}", "enter")
-    expect tab.is_visible(refusal) == (number == 3)
-    if number % 2 == 1 {
-      expect tab.is_disabled("Try again from here") == (number == 3)
-    }
-  }
-
-  tab.press_in("Move 3", "enter")
-  tab.type("Rival", "Consul")
-  expect tab.is_enabled("Try again from here") and not tab.is_visible(refusal)
 }

@@ -2,7 +2,9 @@ import test_tabs { BrowserTab, css }
 
 import ./deal { Deal }
 import ./geometry { clearance, point }
-import ./helpers { open_summit, play_card, play_road, swap_to }
+import ./helpers {
+  open_summit, open_with_a_friend, play_card, play_road, play_square, road, subject_at, swap_to,
+}
 
 with test_tabs
 
@@ -127,4 +129,12 @@ test "a click that just misses a road claims it" {
   swap_to(tab, "Compliments")
   click_at(tab, spot.x, spot.y)
   expect tab.texts(css(".blue .road-name")) == [deal.boards.roads[square].subject.road_name]
+}
+
+test "only a road that can be claimed has a verge to click" {
+  tab = open_with_a_friend()
+  play_square(tab, 0, :cards)
+  expect tab.count(css(".verge")) == 8
+  tab.press_in(road(subject_at(tab, 4).road_name), "enter")
+  expect tab.count(css(".road-piece")) == 9 and tab.count(css(".verge")) == 0
 }
