@@ -1,7 +1,6 @@
 // Steps for the tests of the page. Unless they say otherwise, they're in summit 7, whose grid and
 // games are in sample_games.tests.
-import random
-import test_tabs { BrowserTab, css, open_blank_tab, open_tab, wait }
+import test_tabs { BrowserTab, css, open_tab, wait }
 
 import ./deal { Deal }
 import ./grid { Square }
@@ -10,43 +9,12 @@ import ./summit { Board }
 
 // A test has to draw every frame of an animation, so it's much quicker with few of them. This many
 // still finish a change of form within each wait below.
-const frames_per_second = 5
+pub const frames_per_second = 5
 
 pub fn open_summit(number: Int = 7) -> BrowserTab {
   tab = open_tab("/?summit={number}")
   tab.set_frame_rate(frames_per_second)
   tab
-}
-
-pub fn open_on_phone(number: Int, width: Int, height: Int) -> BrowserTab {
-  tab = open_blank_tab()
-  tab.add_touch_screen()
-  tab.resize(width, height)
-  tab.set_reduced_motion(true)
-  tab.visit("/?summit={number}")
-  tab.set_frame_rate(frames_per_second)
-  tab
-}
-
-// Phones, folding phones, a tablet and a laptop.
-pub const named_screens: List<(Int, Int)> = [
-  (414, 640), (412, 660), (540, 720), (673, 841), (768, 1024), (720, 540), (360, 640), (844, 390),
-  (1280, 800),
-]
-
-// Screens on which the page has to fit. A layout is tightest where it gives way to another, so
-// these have the sizes on either side of those that the styles name, and then some at random.
-pub fn promised_screens() -> List<(Int, Int)> {
-  widths = [360, 500, 501, 600, 699, 700, 720, 800, 801, 844, 1000, 1001, 3840]
-  heights = [390, 500, 501, 540, 600, 601, 640, 680, 681, 700, 701, 780, 781, 1000, 1001, 2160]
-  var screens = widths.flat_map(width => heights.map(height => (width, height)))
-  var rng = random.new(1)
-  for _ in 0..60 {
-    screens.push((rng.between(360, 1400), rng.between(390, 1300)))
-  }
-
-  smallest = [(360, 640), (720, 540), (844, 390)]
-  screens.filter(((width, height)) => smallest.any(least => width >= least.0 and height >= least.1))
 }
 
 pub fn open_after(game: [Subject]) -> BrowserTab {

@@ -1,9 +1,6 @@
-import test_tabs { BrowserTab, css, wait }
+import test_tabs { css, wait }
 
-import ./helpers {
-  call_summit, card, headline, named_screens, open_on_phone, open_reveal, open_summit, play_card,
-  play_cards, promised_screens, swap_to,
-}
+import ./helpers { call_summit, card, headline, open_reveal, open_summit, play_card, swap_to }
 import ./rival { Rank }
 import ./sample_games { count_unwinnable_summits, usual_loss }
 
@@ -82,43 +79,4 @@ test "a rival can be beaten in every summit, except as its reputation warns" {
   is_warned =
     words.contains("Never loses") or (opener == :red and words.contains("if you speak first"))
   if not is_warned { expect count_unwinnable_summits(rank, opener) == 0 }
-}
-
-test "on phones and tablets, held either way, the whole dialog is in view" {
-  (width, height) = named_screens[each(0..named_screens.size)]
-  tab = open_on_phone(7, width, height)
-  play_cards(tab, usual_loss)
-  tab.click("Go over the game")
-  tab.click("New summit")
-  expect_dialog_to_fit(tab, width, height)
-}
-
-test "on every screen, the whole dialog is in view" {
-  set_time_limit(120s)
-
-  tab = open_on_phone(7, 360, 640)
-  tab.click("New summit")
-  for (width, height) in promised_screens() {
-    tab.resize(width, height)
-    expect_dialog_to_fit(tab, width, height)
-  }
-}
-
-fn expect_dialog_to_fit(tab: BrowserTab, width: Int, height: Int) {
-  frame = tab.bounding_box(css("dialog"))
-  expect frame.x >= 0.0 and frame.x + frame.width <= F64(width)
-  expect frame.y >= 0.0 and frame.y + frame.height <= F64(height)
-
-  // These are the title, two legends, four rivals and their reputations, two openers and two
-  // buttons.
-  parts = tab.bounding_boxes(css("dialog :is(h2, legend, label, small, button)"))
-  expect parts.size == 15
-  for box in parts {
-    expect box.x >= frame.x and box.x + box.width <= frame.x + frame.width
-    expect box.y >= frame.y and box.y + box.height <= frame.y + frame.height
-  }
-
-  // If it had to scroll at all, the margin at one end would be cut short.
-  form = tab.bounding_box(css("dialog form"))
-  expect frame.height - form.height >= frame.width - form.width - 1.0
 }

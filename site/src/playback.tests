@@ -163,19 +163,3 @@ test "the story starts from its beginning each time that it's asked for" {
   tab.click("Reveal what happened")
   expect headline(tab) == "Back to move 5"
 }
-
-test "the chapters' tabs have short titles where there's room, and always their full names" {
-  set_time_limit(120s)
-
-  tab = open_reveal(usual_loss)
-  for (width, height) in [(1280, 800), (820, 700), (500, 900)] {
-    tab.resize(width, height)
-    expect tab.texts(css(".short-title"))
-      == ["Spot it", "The threat", "Other side", "The secret", "The end"]
-    expect not tab.overflows_horizontally(css("[role=tablist]"))
-  }
-
-  tab.resize(360, 640)
-  expect not tab.is_visible(css(".short-title"))
-  expect tab.name_of(chapter_tab(2)).ends_with(". What you faced")
-}
