@@ -1,8 +1,10 @@
 // Playing at the table, from the first claim to the result.
 import test_tabs { css, wait }
 
-import ./helpers { card, headline, open_after, open_summit, play_cards, swap_to }
-import ./sample_games { usual_draw, usual_loss, usual_win }
+import ./helpers {
+  card, headline, interpreters_words, open_after, open_summit, play_cards, swap_to,
+}
+import ./sample_games { draw_without_a_threat, usual_draw, usual_loss, usual_win }
 
 with test_tabs
 
@@ -65,6 +67,19 @@ test "a win is explained and picked out on either board, and ends the game" {
   expect tab.texts(css(".road-piece:not(.dim)")) == ["Phoenix Road", "Marvel Mile", "Eden Walk"]
 }
 
+test "a move that completes two sets has one explained, and both picked out" {
+  tab = open_summit(3)
+  play_cards(tab, [:railway, :museum, :parrot, :speech, :coffee])
+  expect headline(tab) == "You won!"
+  expect tab.is_visible("The parrot, the museum and the coffee are all cold.")
+  expect tab.texts(css(".tag")) == ["cold", "cold", "cold", "costly", "costly", "costly"]
+  expect tab.texts(css(".card-piece:not(.dim) .subject")).sorted()
+    == ["coffee is", "museum is", "parrot is", "railway is", "speech is"]
+
+  swap_to(tab, "Compliments")
+  expect tab.texts(css(".marked .town-name")) == ["Great Bracing", "Upper Crust"]
+}
+
 test "a loss and a draw are announced" {
   lost = open_after(usual_loss)
   expect headline(lost) == "The Consul won!"
@@ -72,6 +87,20 @@ test "a loss and a draw are announced" {
 
   drawn = open_after(usual_draw)
   expect headline(drawn) == "A diplomatic draw." and drawn.count(css(".dim")) == 0
+}
+
+test "a draw is explained, and the interpreter then hints at her secret" {
+  tab = open_after(draw_without_a_threat)
+  expect tab.texts(css(".minutes .red .on-cards")).reversed() == [
+    "Your hotel is smelly and ancient.",
+    "Your weather is lumpy, dull and wobbly.",
+    "Your railway is loud and late.",
+    "Your speech is loud, dull, smelly and damp.",
+  ]
+  expect headline(tab) == "A diplomatic draw."
+  expect tab.is_visible("Everything has been said, and nobody holds a set of three.")
+  expect interpreters_words(tab)
+    == "My work is done, so I can tell you a secret. Neither of you saw the real board."
 }
 
 test "nothing that's clicked or pressed at random breaks the page" {

@@ -50,6 +50,8 @@ pub fn call_summit(tab: BrowserTab, choices: [Str] = []) {
 
 pub fn headline(tab: BrowserTab) -> Text { tab.texts(css(".briefing h2")).join("") }
 
+pub fn interpreters_words(tab: BrowserTab) -> Text { tab.texts(css(".bubble")).join("") }
+
 pub fn attempt_label(tab: BrowserTab) -> Text { tab.texts(css(".attempt")).join("") }
 
 // The number of the summit that's on the page.

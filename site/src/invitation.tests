@@ -1,6 +1,8 @@
 import test_tabs { css, wait }
 
-import ./helpers { call_summit, card, headline, open_reveal, open_summit, play_card, swap_to }
+import ./helpers {
+  call_summit, card, headline, interpreters_words, open_reveal, open_summit, play_card, swap_to,
+}
 import ./rival { Rank }
 import ./sample_games { count_unwinnable_summits, usual_loss }
 
@@ -22,15 +24,24 @@ test "a new summit has new boards, and the rival and opener that were chosen" {
   expect tab.is_checked("The Ambassador") and tab.is_checked("Your rival")
 }
 
-test "canceling keeps the game, and forgets the choices" {
+test "canceling or pressing Escape keeps the game, and forgets the choices" {
   tab = open_summit()
   play_card(tab, :parrot)
   tab.click("New summit")
   tab.click("The Attaché")
-  tab.click("Cancel")
+  if each(true, false) { tab.click("Cancel") } else { tab.press("escape") }
+  expect tab.texts(css(".docket")) == ["Summit No. 7"] and tab.count(css(".minutes li")) == 2
   expect tab.texts(css(".blue .subject")) == ["parrot is"]
   tab.click("New summit")
   expect tab.is_checked("The Consul")
+}
+
+test "with a friend, the interpreter's advice is to look away" {
+  tab = open_summit()
+  play_card(tab, :parrot)
+  expect interpreters_words(tab).ends_with("Swap boards whenever you wish.")
+  call_summit(tab, ["A friend"])
+  expect interpreters_words(tab).ends_with("compliments. Look away while they play!")
 }
 
 test "a rival who was thinking doesn't move in the next summit" {
@@ -64,11 +75,17 @@ test "the first move can be given away, and taken back" {
   }
 }
 
-test "the dialog says when the consul can be beaten" {
+test "the dialog gives each rival's reputation, and says when the consul can be beaten" {
   tab = open_summit()
   tab.click("New summit")
-  expect tab.texts(css(".choice:has([aria-label='The Consul']) small"))
-    == ["Blocks threats and lays traps. Can be beaten if you speak first."]
+  for (title, words) in [
+    ("The Attaché", "Takes a win, but never notices a threat."),
+    ("The Consul", "Blocks threats and lays traps. Can be beaten if you speak first."),
+    ("The Ambassador", "Never loses. A draw is an honor."),
+    ("A friend", "Share this screen, with a board each. You are Blue."),
+  ] {
+    expect tab.texts(css(".choice:has([aria-label='{title}']) small")) == [words]
+  }
 }
 
 test "a rival can be beaten in every summit, except as its reputation warns" {

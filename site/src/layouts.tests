@@ -14,6 +14,39 @@ import ./screens {
 
 with test_tabs
 
+// Where the board's tabs and the minutes are.
+type Arrangement = stacked | sideways | side_by_side
+
+fn arrangement_of(tab: BrowserTab) -> Arrangement? {
+  board = tab.bounding_box(css(".stage"))
+  (tabs, minutes) = (tab.bounding_box(css("[role=tablist]")), tab.bounding_box(css(".minutes")))
+  (right, are_tabs_above) = (board.x + board.width, tabs.y + tabs.height <= board.y)
+  if minutes.y >= board.y + board.height and are_tabs_above { return :stacked }
+  if minutes.x < right { return none }
+  if tabs.x >= right { :sideways } else if are_tabs_above { :side_by_side } else { none }
+}
+
+test "each layout has its arrangement, and its width of board" {
+  cases: List<(Screen, Arrangement, F64)> = [
+    (screen(360, 640), :stacked, 344.0),
+    (screen(540, 720), :stacked, 424.0),
+    (screen(768, 1024), :stacked, 544.0),
+    (screen(720, 540), :sideways, 360.0),
+    (screen(844, 390), :sideways, 377.0),
+    (screen(820, 1180), :side_by_side, 476.0),
+    (screen(1024, 768), :side_by_side, 594.0),
+    (screen(1280, 800), :side_by_side, 696.0),
+  ]
+
+  tab = open_on(screen(360, 640))
+  play_card(tab, :parrot)
+  for (size, arrangement, width) in cases {
+    tab.resize(size.width, size.height)
+    expect arrangement_of(tab) == arrangement
+    expect tab.bounding_box(css(".stage")).width.round() == width
+  }
+}
+
 // All but the minutes is on the screen, nothing covers the board, and it's big enough to read.
 fn expect_to_fit(tab: BrowserTab, size: Screen) {
   board = tab.bounding_box(css(".stage"))

@@ -3,9 +3,11 @@ import test_tabs { css, wait }
 import ./blend { Blend }
 import ./deal { Deal }
 import ./geometry { svg_path }
-import ./helpers { chapter_tab, headline, open_reveal, open_summit, play_card, turn_to_chapter }
+import ./helpers {
+  chapter_tab, headline, interpreters_words, open_reveal, open_summit, play_card, turn_to_chapter,
+}
 import ./poses
-import ./sample_games { draw_by_a_needless_block, usual_loss, usual_win }
+import ./sample_games { draw_by_a_needless_block, draw_without_a_threat, usual_loss, usual_win }
 
 with test_tabs
 
@@ -59,6 +61,40 @@ test "the same threat is drawn on the cards, the map and the grid" {
   expect tab.texts(css(".line.lit text")) == ["ancient", "Old Timeless"]
   expect tab.texts(css(".tile:has(.strike) .typed")) == ["garden", "hotel", "navy"]
   expect tab.attribute(css(".line.lit path"), "d") == "M 550.0 69.0 L 550.0 651.0"
+}
+
+test "the interpreter says why the threat was plain on the map, and then tells her secret" {
+  tab = open_reveal(usual_loss)
+  turn_to_chapter(tab, 3)
+  expect interpreters_words(tab).starts_with(
+    "On the map, “ancient” isn't small print on three scattered cards. It's one place."
+  )
+  turn_to_chapter(tab, 4)
+  expect interpreters_words(tab)
+    .ends_with("You have been playing noughts and crosses, and that was two in a row.")
+}
+
+test "a draw without a threat has four chapters, and lights nothing" {
+  tab = open_reveal(draw_without_a_threat)
+  expected = [
+    ("Not one threat", ".card-piece"),
+    ("Across the table", ".road-piece"),
+    ("What the interpreter saw", ".tile"),
+    ("How it ended", ".tile"),
+  ]
+
+  expect tab.count(css("[role=tab]")) == 4
+  var said = List<Text>()
+  for i, (title, piece) in expected {
+    turn_to_chapter(tab, i + 1)
+    expect headline(tab) == title and tab.count(css(piece)) == 9
+    expect tab.count(css(".wanted, .dim, .faded, .tag, .thread, .marked, .lit, .strike")) == 0
+    expect tab.is_visible("Go over the game") == (i == 3)
+    said.push(interpreters_words(tab))
+  }
+
+  expect said[0] == "Nobody ever came within a move of winning. It was a model of diplomacy."
+  expect said[2].ends_with("You have been playing noughts and crosses.")
 }
 
 test "both halves of a double threat are drawn on the cards, the map and the grid" {

@@ -1,14 +1,12 @@
 import test_tabs { BrowserTab, css, wait }
 
 import ./helpers {
-  call_summit, chapter_tab, free_cards, headline, open_after, open_debrief, open_summit, play_card,
-  swap_to, turn_to_chapter,
+  call_summit, chapter_tab, free_cards, headline, interpreters_words, open_after, open_debrief,
+  open_reveal, open_summit, play_card, swap_to, turn_to_chapter,
 }
-import ./sample_games { usual_loss }
+import ./sample_games { draw_without_a_threat, usual_loss }
 
 with test_tabs
-
-fn verdict(tab: BrowserTab) -> Text { tab.texts(css(".bubble")).join("") }
 
 test "the debrief is only offered once the game is over" {
   tab = open_summit()
@@ -22,7 +20,7 @@ test "the debrief is only offered once the game is over" {
 test "a loss is shown just before the last gaffe, with the better cards lit" {
   tab = open_debrief(usual_loss)
   expect headline(tab) == "Move 3, by you"
-  expect verdict(tab)
+  expect interpreters_words(tab)
     == "You took the railway, a gaffe that turned a win into a loss."
       + " The garden, the speech or the weather would have kept the win."
   expect tab.texts(css(".blue .subject")) == ["parrot is"]
@@ -58,7 +56,8 @@ test "Back and Next step through the moves by keyboard, and stop at the ends" {
 test "a swap keeps the move, and uses the roads' names" {
   tab = open_debrief(usual_loss)
   swap_to(tab, "Compliments")
-  expect headline(tab) == "Move 3, by you" and verdict(tab).starts_with("You took Marvel Mile,")
+  expect headline(tab) == "Move 3, by you"
+    and interpreters_words(tab).starts_with("You took Marvel Mile,")
   expect tab.texts(css("[data-taker] .road-name")) == ["Marvel Mile"]
   expect tab.texts(css(".wanted .road-name")) == ["Eden Walk", "Eloquent Row", "Halcyon Drive"]
   expect tab.texts(css("[role=tab]")) == ["Complaints", "Compliments"]
@@ -102,7 +101,8 @@ test "the reveal's last chapter offers the debrief, which then has the grid" {
   expect not tab.is_visible("Go over the game")
   wait(50s)
   tab.click("Go over the game")
-  expect headline(tab) == "Move 3, by you" and verdict(tab).starts_with("You took the railway,")
+  expect headline(tab) == "Move 3, by you"
+    and interpreters_words(tab).starts_with("You took the railway,")
   expect tab.texts(css("[role=tab]")) == ["Complaints", "Compliments", "Grid"]
   expect tab.texts(css(".tile:has(.mark) .typed")) == ["parrot", "hotel"]
   expect tab.texts(css(".tile[data-taker=blue]:has(.taking) .typed")) == ["railway"]
@@ -133,6 +133,15 @@ test "a reveal that's left before it comes to the grid keeps the secret" {
   tab.click("Go over the game")
   wait(3s)
   expect tab.is_visible("Grid") == (chapter > 3) and tab.count(css(".card-piece")) == 9
+}
+
+test "a reveal without a threat gives the grid away a chapter sooner" {
+  chapter = each(2, 3)
+  tab = open_reveal(draw_without_a_threat)
+  turn_to_chapter(tab, chapter)
+  tab.click("Back to the table")
+  tab.click("Go over the game")
+  expect tab.is_visible("Compliments") and tab.is_visible("Grid") == (chapter == 3)
 }
 
 // Takes the first free card until the game is over, and opens the debrief.

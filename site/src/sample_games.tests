@@ -26,6 +26,9 @@ pub const usual_win: List<Subject> = [:parrot, :speech, :garden, :railway]
 // The consul takes the hotel, the weather, the railway and the speech.
 pub const usual_draw: List<Subject> = [:parrot, :castle, :garden, :navy, :coffee]
 
+// Nobody ever threatens to win. The consul's replies are those of the usual draw.
+pub const draw_without_a_threat: List<Subject> = [:garden, :coffee, :castle, :parrot, :navy]
+
 // The player has a sure win from move 3. At move 7 they take the castle, when the garden would win.
 pub const draw_by_a_missed_win: List<Subject> = [:speech, :navy, :weather, :castle, :railway]
 

@@ -64,9 +64,19 @@ test "choosing the board that's already showing doesn't swap it" {
   expect tab.count(css(".card-piece.open")) == 9
 }
 
-test "a link with a bad number still opens a summit" {
+test "links to the first and the last summit open them" {
+  number = each(1, 9999)
+  tab = open_summit(number)
+  expect tab.texts(css(".docket")) == ["Summit No. {number}"] and number_of(tab) == number
+  expect tab.texts(css(".subject")).sorted()
+    == Deal(number).boards.cards.map(it => "{it.subject.name} is").sorted()
+}
+
+test "a link with a bad number still opens a summit, and becomes a link to that one" {
   tab = open_tab("/?summit={each("0", "10000", "soup", "")}")
   expect tab.count(css(".card-piece")) == 9
+  expect 1 <= number_of(tab) <= 9999
+  expect tab.texts(css(".docket")) == ["Summit No. {number_of(tab)}"]
 }
 
 test "the address is a link to the same boards" {
