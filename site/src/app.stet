@@ -54,9 +54,10 @@ view Page() {
     await next_draw()
     Window.scroll("minutes", 0, 0)
 
-    // On a narrow screen, the minutes can scroll with the page. The newest is just under the table.
-    if not Window.matches_media("(max-width: 800px)") { return }
-    if page.rect("#minutes") is some(minutes) and minutes.y < 0.0 { Window.scroll_to("table") }
+    // Where they're stacked under the board, the minutes scroll with the page instead.
+    board = page.rect(".stage") else return
+    minutes = page.rect("#minutes") else return
+    if minutes.x < board.x + board.width and minutes.y < 0.0 { Window.scroll_to("table") }
   }
 
   <main class="summit">

@@ -14,19 +14,54 @@ pub const named_screens: List<Screen> = [
   screen(720, 540), screen(360, 640), screen(844, 390), screen(1280, 800),
 ]
 
+// README.md promises a fit on any screen that's at least as wide and as tall as one of these.
+const smallest_screens: List<Screen> = [screen(360, 640), screen(720, 540), screen(844, 390)]
+
 // Screens on which the page has to fit. A layout is tightest where it gives way to another, so
-// these have the sizes on either side of those that the styles name, and then some at random.
+// these have the sizes on either side of each edge, the extremes, and then some at random.
 pub fn promised_screens() -> List<Screen> {
-  widths = [360, 500, 501, 600, 699, 700, 720, 800, 801, 844, 1000, 1001, 3840]
-  heights = [390, 500, 501, 540, 600, 601, 640, 680, 681, 700, 701, 780, 781, 1000, 1001, 2160]
-  var screens = widths.flat_map(width => heights.map(height => screen(width, height)))
-  var rng = random.new(1)
-  for _ in 0..60 {
-    screens.push(screen(rng.between(360, 1400), rng.between(390, 1300)))
+  widths = sizes_at_edges("width") + smallest_screens.map(it => it.width) + [3840]
+  heights = sizes_at_edges("height") + smallest_screens.map(it => it.height) + [2160]
+  var screens = Set<Screen>()
+  for width in widths.sorted() {
+    for height in heights.sorted() { _ = screens.add(screen(width, height)) }
   }
 
-  smallest = [screen(360, 640), screen(720, 540), screen(844, 390)]
-  screens.filter(it => smallest.any(least => it.width >= least.width and it.height >= least.height))
+  var rng = random.new(1)
+  for _ in 0..60 {
+    _ = screens.add(screen(rng.between(360, 1400), rng.between(390, 1300)))
+  }
+
+  screens.keys().filter(
+    it => smallest_screens.any(least => it.width >= least.width and it.height >= least.height)
+  )
+}
+
+const page_styles: Str = embed "../layouts.css"
+const dialog_styles: Str = embed "invitation.css"
+
+// Each comparison in a media query, such as `(width <= 800px)`, gives two sizes, here 800 and 801.
+fn sizes_at_edges(axis: Str) -> List<Int> {
+  var sizes = List<Int>()
+  for rule in "{page_styles}{dialog_styles}".split_text("@media").list()[1..] {
+    for condition in rule.cut('{').0.split('(').list()[1..] {
+      [name, comparison, pixels] =
+        condition.cut(')').0.words().list() else panic("a query isn't written as layouts.css asks")
+      if name != axis { continue }
+
+      edge = pixels.replace("px", "").to_int() else panic("an edge isn't in pixels")
+      sizes.extend(if comparison is "<=" | ">" { [edge, edge + 1] } else { [edge - 1, edge] })
+    }
+  }
+
+  sizes
+}
+
+test "the promised screens are on both sides of each kind of edge, in both style sheets" {
+  screens = promised_screens()
+  for (width, height) in [(800, 780), (801, 781), (699, 700), (700, 701), (720, 600), (720, 601)] {
+    expect screens.has(screen(width, height))
+  }
 }
 
 // Motion is reduced, so that nothing is measured while it's sliding into place.
