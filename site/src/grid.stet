@@ -96,6 +96,13 @@ pub fn Position.wins_with(self, side: Side, square: Square) -> Bool {
   @is_free(square) and @after(side, square).has_won(side)
 }
 
+// The squares that would win at once.
+pub fn Position.winning_squares(self, side: Side) -> List<Square> {
+  claim every square: Square { result.has(square) == @wins_with(side, square) }
+
+  squares.filter(square => @wins_with(side, square))
+}
+
 // The lines that one side holds all of.
 pub fn Position.full_lines(self) -> List<Line> {
   claim every line: Line {

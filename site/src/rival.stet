@@ -2,12 +2,15 @@
 import ./foresight { free_count, has_sure_win, is_doomed, is_safe }
 import ./grid { Position, Side, Square }
 
+// No game gives a side more turns than this, so a search that's this deep misses nothing.
+pub const most_turns = 5
+
 // `plans` is how many of its own turns ahead it looks for a win, and `fears` is how many of its
 // opponent's it looks for a loss.
 pub table Rank | title: Str   | plans: Int | fears: Int {
   attache      | "Attaché"    | 1          | 0
   consul       | "Consul"     | 2          | 1
-  ambassador   | "Ambassador" | 5          | 5
+  ambassador   | "Ambassador" | most_turns | most_turns
 }
 
 // Chooses a square for `side`, with `luck` to settle ties.
@@ -52,10 +55,10 @@ fn best_squares(rank: Rank, position: Position, side: Side) -> List<Square> {
   }
 
   free = position.free_squares()
-  wins = free.filter(square => position.wins_with(side, square))
+  wins = position.winning_squares(side)
   if not wins.is_empty() { return wins }
 
-  blocks = free.filter(square => position.wins_with(side.other(), square))
+  blocks = position.winning_squares(side.other())
   prove every gap in blocks {
     every square in free {
       if square != gap { has_sure_win(position.after(side, square), side.other()) }
@@ -122,7 +125,7 @@ type Defensible { position: Position }
   claim not has_sure_win(@position, :blue)
 
 fn defensible(position: Position) -> Defensible? {
-  if can_force_win(position, :blue, 5) { none } else { Defensible { position } }
+  if can_force_win(position, :blue, most_turns) { none } else { Defensible { position } }
 }
 
 // The build makes these two searches, since a proof can't work through a whole game.

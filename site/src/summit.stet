@@ -137,7 +137,7 @@ pub fn Summit.can_try_again(self, move: Int, opponent: Opponent) -> Bool {
   if not @was_made_by_a_person(move) { return false }
   if opponent == :friend or @opponent == :friend { return opponent == @opponent }
   opponent != :computer(:ambassador)
-    or not rival.can_force_win(@game.position_after(move), :blue, 5)
+    or not rival.can_force_win(@game.position_after(move), :blue, rival.most_turns)
 }
 
 // Takes back a person's move and all the later ones, and seats them at the board that they had,

@@ -1,7 +1,7 @@
 // Finds the threat that a finished game turned on.
 import ./foresight { has_sure_win, is_doomed }
 import ./game { Game, Outcome }
-import ./grid { Line, Position, Side, Square, line_numbers, lines, squares }
+import ./grid { Line, Position, Side, Square, line_numbers, lines }
 import ./verdict { judge }
 
 // One side holds all of the line but the gap, which is free.
@@ -167,7 +167,7 @@ fn fate_of_pair(position: Position, maker: Side, first: Threat, second: Threat) 
     else => false
   }
 
-  if way_to_win(position, maker.other()) is some(win) { return :beatable(second, win) }
+  if position.winning_squares(maker.other()).first() is some(win) { return :beatable(second, win) }
 
   // Whichever square is taken, one of the two gaps is still open.
   prove maker.other().other() == maker
@@ -192,21 +192,17 @@ fn fate_of_block(game: Game, maker: Side, before: Position) -> Fate {
   }
 
   for move in 0..game.moves.size {
-    if game.mover(move) == maker and way_to_win(game.position_after(move), maker) is some(win) {
+    if game.mover(move) == maker
+        and game.position_after(move).winning_squares(maker).first() is some(win) {
       return :spared(move, win)
     }
   }
 
-  if way_to_win(before, maker.other()) is some(win) { :needlessly_blocked(win) } else { :blocked }
-}
-
-fn way_to_win(position: Position, side: Side) -> Square? {
-  claim match result {
-    some(win) => position.wins_with(side, win)
-    none => every square: Square { not position.wins_with(side, square) }
+  if before.winning_squares(maker.other()).first() is some(win) {
+    :needlessly_blocked(win)
+  } else {
+    :blocked
   }
-
-  squares.first_where(square => position.wins_with(side, square))
 }
 
 // The ninth move is no choice at all, so an earlier block makes a better story. So does a threat

@@ -1,7 +1,7 @@
 // Judges a move against perfect play. It's only shown the grid, so it's the same in every view.
 import ./foresight { has_sure_win, is_doomed, is_safe }
-import ./grid { Position, Side, Square, squares }
-import ./rival
+import ./grid { Position, Side, Square }
+import ./rival { most_turns }
 
 // What an envoy would get if both played perfectly.
 pub table Prospect | worth: Int {
@@ -73,7 +73,7 @@ pub fn judge(position: Position, side: Side, taken: Square) -> Verdict {
     before,
     after,
     offered: if after == before { [] } else { squares_giving(position, side, before) },
-    missed_wins: if position.wins_with(side, taken) { [] } else { winning_squares(position, side) },
+    missed_wins: if position.wins_with(side, taken) { [] } else { position.winning_squares(side) },
   }
 }
 
@@ -122,15 +122,6 @@ fn squares_giving(position: Position, side: Side, wanted: Prospect) -> List<Squa
 
   position.free_squares().filter(square => prospect_of_taking(position, side, square) == wanted)
 }
-
-fn winning_squares(position: Position, side: Side) -> List<Square> {
-  claim every square: Square { result.has(square) == position.wins_with(side, square) }
-
-  squares.filter(square => position.wins_with(side, square))
-}
-
-// No game gives a side more turns than this, so a search that's this deep misses nothing.
-const most_turns = 5
 
 fn prospect_of_taking(position: Position, side: Side, square: Square) -> Prospect {
   proved require position.is_free(square)
