@@ -29,26 +29,27 @@ pub fn tell(summit: Summit) -> List<Chapter> {
   board = summit.made_on[point.move]
 
   // The computer never passes up a win, so a threat of its own is always from the move before.
-  maker = maker_of(summit, point.move - 1)
+  threatener = maker_of(summit, point.move - 1)
+  defender = maker_of(summit, point.move)
   plain = Scene { ..scene_of(summit), position: summit.game.position_after(point.move), lit: [] }
   lit = Scene { ..plain, lit: point.threats().map(threat => threat.line) }
   [
     Chapter {
       title: "Back to move {point.move + 1}",
       short_title: "Spot it",
-      text: sentence("{maker} needed just one more") + " Can you spot it?",
+      text: sentence("{threatener} needed just one more") + " Can you spot it?",
       form: form_of(board),
       scene: plain,
     },
     Chapter {
-      title: "What {maker_of(summit, point.move)} faced",
+      title: "What {defender} faced",
       short_title: "The threat",
       text: "{the_threat(summit, point, board)} {the_answer(summit, point, board)}",
       form: form_of(board),
       scene: lit,
     },
     Chapter {
-      title: "What {maker} saw",
+      title: "What {threatener} saw",
       short_title: "Other side",
       text: why_it_was_plain(summit, point.threat, board.other()),
       form: form_of(board.other()),
@@ -80,7 +81,7 @@ spec fn shows(chapters: [Chapter], point: TurningPoint, summit: Summit) -> Bool 
     and before.scene.lit.is_empty()
     and every chapter in chapters[1..4] {
       match point.fate {
-        :doubled(second) | :beatable(second, _) =>
+        :lost(:doubled(second) | :beatable(second, _)) =>
           chapter.scene.lit == [point.threat.line, second.line]
         else => chapter.scene.lit == [point.threat.line]
       }
@@ -97,23 +98,24 @@ fn the_threat(summit: Summit, point: TurningPoint, board: Board) -> Text {
 }
 
 fn the_answer(summit: Summit, point: TurningPoint, board: Board) -> Text {
-  who = maker_of(summit, point.move)
+  defender = maker_of(summit, point.move)
   taken = piece_name(summit.deal, summit.game.moves[point.move], board)
   match point.fate {
-    :missed => sentence("{who} took {taken} instead")
-    :blocked => sentence("{who} took it just in time")
-    :needlessly_blocked(win) => sentence(
-      "{who} took it, but could have won instead, with {piece_name(summit.deal, win, board)}"
+    :lost(:missed) => sentence("{defender} took {taken} instead")
+    :blocked(:in_time) => sentence("{defender} took it just in time")
+    :blocked(:needless(win)) => sentence(
+      "{defender} took it, but could have won instead, with {piece_name(summit.deal, win, board)}"
     )
-    :doubled(second) => sentence(
-      "{piece_name(summit.deal, second.gap, board)} would have won too, and {who} couldn't take both"
+    :lost(:doubled(second)) => sentence(
+      "{piece_name(summit.deal, second.gap, board)} would have won too, and {defender}"
+        + " couldn't take both"
     )
-    :beatable(second, win) => sentence(
-      "{piece_name(summit.deal, second.gap, board)} would have won too, but {who} could have won"
-        + " first, with {piece_name(summit.deal, win, board)}"
+    :lost(:beatable(second, win)) => sentence(
+      "{piece_name(summit.deal, second.gap, board)} would have won too, but {defender}"
+        + " could have won first, with {piece_name(summit.deal, win, board)}"
     )
-    :spared(move, win) => sentence(
-      "{who} took it, but {maker_of(summit, move)} could have won with"
+    :blocked(:spared(move, win)) => sentence(
+      "{defender} took it, but {maker_of(summit, move)} could have won with"
         + " {piece_name(summit.deal, win, board)} at move {move + 1}"
     )
   }

@@ -174,12 +174,12 @@ test "whoever opens and however they swap, the story is about the right board, e
     sentence("{called(opponent, facing.other())} needed just one more")
   )
   answer = match point.fate {
-    :missed => "took"
-    :doubled(_) => "couldn't take both"
-    :beatable(_, _) => "could have won first"
-    :blocked => "took it just in time"
-    :needlessly_blocked(_) => "took it, but could have won instead"
-    :spared(_, _) => "took it, but {called(opponent, facing.other())} could have won"
+    :lost(:missed) => "took"
+    :lost(:doubled(_)) => "couldn't take both"
+    :lost(:beatable(_, _)) => "could have won first"
+    :blocked(:in_time) => "took it just in time"
+    :blocked(:needless(_)) => "took it, but could have won instead"
+    :blocked(:spared(_, _)) => "took it, but {called(opponent, facing.other())} could have won"
   }
 
   expect chapters[1].text.lower_ascii()
@@ -187,11 +187,11 @@ test "whoever opens and however they swap, the story is about the right board, e
 
   line = lines[point.threat.line]
   also: List<Square> = match point.fate {
-    :missed => [summit.game.moves[point.move]]
-    :doubled(second) => [second.gap]
-    :beatable(second, win) => [second.gap, win]
-    :blocked => []
-    :needlessly_blocked(win) | :spared(_, win) => [win]
+    :lost(:missed) => [summit.game.moves[point.move]]
+    :lost(:doubled(second)) => [second.gap]
+    :lost(:beatable(second, win)) => [second.gap, win]
+    :blocked(:in_time) => []
+    :blocked(:needless(win) | :spared(_, win)) => [win]
   }
 
   expect named_in(chapters[1].text, deal, faced)
@@ -235,7 +235,7 @@ test "wherever the rival changes, the story credits the threat, its answer and t
 
     // A threat is made by taking the second of its two pieces.
     made_at = try summit.game.moves.find_last_where(square => point.threat.held().has(square))
-    if point.maker == :red {
+    if point.threatener == :red {
       expect chapters[0].text.starts_with("The {titles[made_at]} needed")
       expect chapters[2].title == "What the {titles[made_at]} saw"
     } else {
@@ -280,17 +280,17 @@ fn check_block(summit: Summit) {
     expect not judge(game.position_after(move), side, game.moves[move]).is_gaffe()
   }
 
-  (blocker, maker) = (called(:friend, side), called(:friend, side.other()))
+  (defender, threatener) = (called(:friend, side), called(:friend, side.other()))
   (text, wins) = (chapters[1].text, winning_roads(summit, move))
   if any it in 0..9 {
     game.mover(it) != side and not winning_roads(summit, it).is_empty()
   } {
-    expect text.contains("{blocker} took it, but {maker} could have won with")
+    expect text.contains("{defender} took it, but {threatener} could have won with")
   } else if wins.is_empty() {
-    expect text.ends_with("{blocker} took it just in time.")
+    expect text.ends_with("{defender} took it just in time.")
   } else {
     expect wins.any(
-      road => text.ends_with("{blocker} took it, but could have won instead, with {road}.")
+      road => text.ends_with("{defender} took it, but could have won instead, with {road}.")
     )
   }
 }

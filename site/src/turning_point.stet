@@ -21,27 +21,33 @@ spec fn is_threat(threat: Threat, side: Side, position: Position) -> Bool {
   }
 }
 
-pub type Fate =
-  // It could have been blocked, and wasn't.
+// `move` is the move that had to answer the threat, counting from 0. The threatener is the other
+// side, and whoever made that move is the defender.
+pub data TurningPoint { move: Int, threatener: Side, threat: Threat, fate: Fate }
+
+// Either the threat won the game, or it was blocked and the game was drawn.
+pub type Fate = lost(Loss) | blocked(Block)
+
+pub type Loss =
+  // The threat could have been blocked, and wasn't.
   | missed
   // It came with a second threat, and no move could save the game.
   | doubled(Threat)
-  // It came with a second threat, but whoever faced them could have won first.
+  // It came with a second threat, but the defender could have won first.
   | beatable(second: Threat, win: Square)
-  // It was blocked in time. Its maker never had a win to take, and its blocker had none just then.
-  | blocked
-  // Its maker never had a win to take, but its blocker could have won instead.
-  | needlessly_blocked(win: Square)
-  // It was blocked, but its maker passed up a win at this move.
-  | spared(move: Int, win: Square)
 
-// `move` is the move that had to answer the threat, counting from 0.
-pub data TurningPoint { move: Int, maker: Side, threat: Threat, fate: Fate }
+pub type Block =
+  // The threatener never had a win to take, and the defender had none just then.
+  | in_time
+  // The threatener never had a win to take, but the defender could have won instead.
+  | needless(win: Square)
+  // The threatener passed up a win at this move.
+  | spared(move: Int, win: Square)
 
 pub fn TurningPoint.threats(self) -> List<Threat> {
   match @fate {
-    :doubled(second) | :beatable(second, _) => [@threat, second]
-    :missed | :blocked | :needlessly_blocked(_) | :spared(_, _) => [@threat]
+    :lost(:doubled(second) | :beatable(second, _)) => [@threat, second]
+    :lost(:missed) | :blocked(_) => [@threat]
   }
 }
 
@@ -52,31 +58,43 @@ pub spec fn is_true_of(point: TurningPoint, game: Game) -> Bool {
 
   before = game.position_after(point.move)
   gap = point.threat.gap
-  won_there = game.outcome() == Outcome.won(point.maker)
-    and point.move == game.moves.size - 2
-    and game.moves[point.move + 1] == gap
-  blocked_there = game.outcome() == Outcome.drawn and game.moves[point.move] == gap
-  point.maker != game.mover(point.move)
-    and is_threat(point.threat, point.maker, before)
+  point.threatener != game.mover(point.move)
+    and is_threat(point.threat, point.threatener, before)
     and match point.fate {
-      :missed => won_there
-        and every square: Square { before.wins_with(point.maker, square) == (square == gap) }
-      :doubled(second) => won_there
-        and is_threat(second, point.maker, before)
-        and second.gap != gap
-        and is_doomed(before, game.mover(point.move))
-      :beatable(second, win) => won_there
-        and is_threat(second, point.maker, before)
-        and second.gap != gap
-        and could_have_won(game, game.mover(point.move), point.move, win)
-      :blocked => blocked_there
-        and never_had_a_win(game, point.maker)
-        and every square: Square { not before.wins_with(game.mover(point.move), square) }
-      :needlessly_blocked(win) => blocked_there
-        and never_had_a_win(game, point.maker)
-        and could_have_won(game, game.mover(point.move), point.move, win)
-      :spared(move, win) => blocked_there and could_have_won(game, point.maker, move, win)
+      :lost(loss) => game.outcome() == Outcome.won(point.threatener)
+        and point.move == game.moves.size - 2
+        and game.moves[point.move + 1] == gap
+        and is_true_of_loss(loss, before, point.threatener, gap)
+      :blocked(block) => game.outcome() == Outcome.drawn
+        and game.moves[point.move] == gap
+        and is_true_of_block(block, game, point.move)
     }
+}
+
+// The defender is to move in this position, and the threatener will then win by taking the gap.
+spec fn is_true_of_loss(loss: Loss, position: Position, threatener: Side, gap: Square) -> Bool {
+  defender = threatener.other()
+  match loss {
+    :missed => every square: Square { position.wins_with(threatener, square) == (square == gap) }
+    :doubled(second) => is_threat(second, threatener, position)
+      and second.gap != gap
+      and is_doomed(position, defender)
+    :beatable(second, win) => is_threat(second, threatener, position)
+      and second.gap != gap
+      and position.wins_with(defender, win)
+  }
+}
+
+spec fn is_true_of_block(block: Block, game: Game, move: Int) -> Bool {
+  defender = game.mover(move)
+  threatener = defender.other()
+  match block {
+    :in_time => never_had_a_win(game, threatener)
+      and every square: Square { not could_have_won(game, defender, move, square) }
+    :needless(win) =>
+      never_had_a_win(game, threatener) and could_have_won(game, defender, move, win)
+    :spared(chance, win) => could_have_won(game, threatener, chance, win)
+  }
 }
 
 // The move was this side's, and the square would have won them the game.
@@ -113,19 +131,19 @@ pub fn find(game: Game) -> TurningPoint? {
 
 // The story praises a block that's in time, so the debrief mustn't blame it.
 pub proof fn a_timely_block_is_no_gaffe(game: Game, point: TurningPoint) {
-  require is_true_of(point, game) and point.fate == :blocked
+  require is_true_of(point, game) and point.fate == :blocked(:in_time)
   claim not judge(game.position_after(point.move), game.mover(point.move), game.moves[point.move])
     .is_gaffe()
 
   before = game.position_after(point.move)
-  side = game.mover(point.move)
+  defender = game.mover(point.move)
   gap = point.threat.gap
 
   // Any other move loses, so there was nothing better to do.
   prove every square: Square {
-    if before.is_free(square) and square != gap { not foresight.is_safe(before, side, square) }
+    if before.is_free(square) and square != gap { not foresight.is_safe(before, defender, square) }
   } by {
-    foresight.only_a_block_is_safe(before, side, gap, square)
+    foresight.only_a_block_is_safe(before, defender, gap, square)
   }
 }
 
@@ -134,75 +152,71 @@ fn last_chance(game: Game) -> TurningPoint? {
   claim result is some(point) and is_true_of(point, game)
 
   move = game.moves.size - 2
-  maker = game.mover(move).other()
+  threatener = game.mover(move).other()
   winning_square = game.moves[move + 1]
   before = game.position_after(move)
-  threats = threats_by(maker, before)
+  threats = threats_by(threatener, before)
   threat = try threats.first_where(it => it.gap == winning_square)
   second = threats.first_where(it => it.gap != winning_square)
 
-  prove not before.has_won(maker)
+  prove not before.has_won(threatener)
   prove every gap: Square {
-    if before.wins_with(maker, gap) {
+    if before.wins_with(threatener, gap) {
       any it in threats { it.gap == gap }
     }
   } by {
-    a_winning_square_is_a_gap(before, maker, gap)
+    a_winning_square_is_a_gap(before, threatener, gap)
   }
 
-  TurningPoint {
-    move,
-    maker,
-    threat,
-    fate: if second is some(other) { fate_of_pair(before, maker, threat, other) } else { :missed },
+  loss = if second is some(other) {
+    loss_to_pair(before, threatener, threat, other)
+  } else {
+    :missed
   }
+
+  TurningPoint { move, threatener, threat, fate: :lost(loss) }
 }
 
-fn fate_of_pair(position: Position, maker: Side, first: Threat, second: Threat) -> Fate {
-  proved require position.wins_with(maker, first.gap) and position.wins_with(maker, second.gap)
+fn loss_to_pair(position: Position, threatener: Side, first: Threat, second: Threat) -> Loss {
+  proved require is_threat(first, threatener, position) and is_threat(second, threatener, position)
   proved require first.gap != second.gap
-  claim match result {
-    :doubled(other) => other == second and is_doomed(position, maker.other())
-    :beatable(other, win) => other == second and position.wins_with(maker.other(), win)
-    else => false
-  }
+  claim is_true_of_loss(result, position, threatener, first.gap)
+  claim result is :doubled(other) | :beatable(other, _) and other == second
 
-  if position.winning_squares(maker.other()).first() is some(win) { return :beatable(second, win) }
+  defender = threatener.other()
+  if position.winning_squares(defender).first() is some(win) { return :beatable(second, win) }
 
   // Whichever square is taken, one of the two gaps is still open.
-  prove maker.other().other() == maker
+  prove defender.other() == threatener
   prove every square: Square {
-    if position.is_free(square) { has_sure_win(position.after(maker.other(), square), maker) }
+    if position.is_free(square) { has_sure_win(position.after(defender, square), threatener) }
   } by {
     gap = if square == first.gap { second.gap } else { first.gap }
-    foresight.only_a_block_is_safe(position, maker.other(), gap, square)
+    foresight.only_a_block_is_safe(position, defender, gap, square)
   }
 
   :doubled(second)
 }
 
-fn fate_of_block(game: Game, maker: Side, before: Position) -> Fate {
-  claim match result {
-    :blocked => never_had_a_win(game, maker)
-      and every square: Square { not before.wins_with(maker.other(), square) }
-    :needlessly_blocked(win) =>
-      never_had_a_win(game, maker) and before.wins_with(maker.other(), win)
-    :spared(move, win) => could_have_won(game, maker, move, win)
-    else => false
-  }
+// What kind of block this move was.
+fn block_at(game: Game, move: Int) -> Block {
+  proved require 0 <= move < game.moves.size
+  claim is_true_of_block(result, game, move)
 
-  for move in 0..game.moves.size {
-    if game.mover(move) == maker
-        and game.position_after(move).winning_squares(maker).first() is some(win) {
-      return :spared(move, win)
+  for chance in 0..game.moves.size {
+    if game.mover(chance) != game.mover(move) and win_at(game, chance) is some(win) {
+      return :spared(chance, win)
     }
   }
 
-  if before.winning_squares(maker.other()).first() is some(win) {
-    :needlessly_blocked(win)
-  } else {
-    :blocked
-  }
+  if win_at(game, move) is some(win) { :needless(win) } else { :in_time }
+}
+
+// A square that would have won at once, in place of this move.
+fn win_at(game: Game, move: Int) -> Square? {
+  proved require 0 <= move < game.moves.size
+
+  game.position_after(move).winning_squares(game.mover(move)).first()
 }
 
 // The ninth move is no choice at all, so an earlier block makes a better story. So does a threat
@@ -218,10 +232,10 @@ fn closest_call(game: Game) -> TurningPoint? {
       every earlier in 0..move { not is_block(game, earlier) }
     }
 
-    maker = game.mover(move).other()
-    before = game.position_after(move)
-    if threats_by(maker, before).first_where(it => it.gap == square) is some(threat) {
-      blocks.push(TurningPoint { move, maker, threat, fate: fate_of_block(game, maker, before) })
+    threatener = game.mover(move).other()
+    threats = threats_by(threatener, game.position_after(move))
+    if threats.first_where(it => it.gap == square) is some(threat) {
+      blocks.push(TurningPoint { move, threatener, threat, fate: :blocked(block_at(game, move)) })
     }
   }
 
@@ -237,7 +251,7 @@ fn closest_call(game: Game) -> TurningPoint? {
     }
   }
 
-  blocks.max_by(block => (block.move < 8, block.maker == :red, block.move))
+  blocks.max_by(block => (block.move < 8, block.threatener == :red, block.move))
 }
 
 fn threats_by(side: Side, position: Position) -> List<Threat> {
@@ -288,7 +302,7 @@ proof fn a_draw_blocks_every_threat(game: Game, move: Int, side: Side, threat: T
 
     prove is_threat(threat, side, game.position_after(later))
 
-    // Had its maker taken it, they'd have won.
+    // Had the threatener taken it, they'd have won.
     prove game.mover(later) != side
   }
 }
