@@ -157,9 +157,7 @@ fn Deal.stops(self, square: Square) -> List<Point> {
   prove every line: Line {
     route.has(line) == @boards.roads[square].towns.has(@town(line))
   } by {
-    prove every other: Line { (@town(other) == @town(line)) == (other == line) } by {
-      no_two_towns_are_alike(self, other, line)
-    }
+    prove every other: Line { (@town(other) == @town(line)) == (other == line) }
   }
 
   @boards.roads[square].towns.map(town => @site_of(town).at)

@@ -294,12 +294,6 @@ proof fn a_draw_blocks_every_threat(game: Game, move: Int, side: Side, threat: T
   prove game.moves.has(threat.gap)
 
   if game.moves.find(threat.gap) is some(later) {
-    prove every square in lines[threat.line] {
-      if square != threat.gap {
-        game.moves[..later].has(square) and game.position.holds(side, square)
-      }
-    }
-
     prove is_threat(threat, side, game.position_after(later))
 
     // Had the threatener taken it, they'd have won.
