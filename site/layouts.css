@@ -171,7 +171,7 @@ on eight screens, in layouts.tests. The New summit dialog has its own edges, in 
 
 /* Nor has any narrow screen in the reveal or the debrief, whose words are longer. */
 @media (width <= 800px) {
-  .summit:has(.narration, .debriefing) .masthead p { display: none; }
+  .summit:has(.reveal-panel, .debrief-panel) .masthead p { display: none; }
 }
 
 /* A small tablet's column can be narrower than a phone, but has the height for the debrief's

@@ -2,13 +2,13 @@ import icons { Icon }
 import page
 import widgets/tabs
 
-import ./blend { Form, form_of }
-import ./debriefing { Debriefing }
+import ./debrief_panel { DebriefPanel }
+import ./form { Form, form_of }
 import ./interpreter { Aside }
 import ./invitation { Invitation, Terms }
 import ./minutes { Minutes }
-import ./narration { ChapterTabs, Narration }
 import ./playback
+import ./reveal_panel { ChapterTabs, RevealPanel }
 import ./review
 import ./session
 import ./stage { Stage }
@@ -75,9 +75,9 @@ view Page() {
     // It takes the focus from a button that goes away, so that Tab carries on to the board.
     <section class="briefing" tabindex="-1">
       if playback.chapter is some(chapter) {
-        <Narration chapter={chapter} on.go_over={go_over()}/>
+        <RevealPanel chapter={chapter} on.go_over={go_over()}/>
       } else if review.current is some(debrief) {
-        <Debriefing debrief={debrief} on.try_again={try_again()}/>
+        <DebriefPanel debrief={debrief} on.try_again={try_again()}/>
       } else {
         <Status/>
       }

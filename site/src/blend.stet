@@ -1,23 +1,5 @@
 // How far the picture has got in turning from one form into another.
-import ./summit { Board }
-
-// The grid is only shown once the game is over.
-pub type Form = cards | map | grid
-
-pub table form_of(board: Board) -> Form {
-  :cards => :cards
-  :map   => :map
-}
-
-claim every board: Board { form_of(board).name == board.name }
-
-pub table Form.board(self) -> Board? {
-  :cards => :cards
-  :map   => :map
-  :grid  => none
-}
-
-claim every board: Board { form_of(board).board() == board }
+import ./form { Form }
 
 // A form's lettering fades while its weight is within this much of 1, and only then do the pieces
 // start to move.

@@ -1,5 +1,5 @@
 // A finished summit that's being gone over, a move at a time.
-import ./blend { Form }
+import ./form { Form }
 import ./game { Game }
 import ./grid { Square }
 import ./rival { Rank }

@@ -1,5 +1,5 @@
 // Plays the interpreter's story, a chapter at a time.
-import ./story { Chapter }
+import ./reveal_words { Chapter }
 import ./summit { Summit }
 
 // This is empty unless the story is being told.
@@ -14,7 +14,7 @@ pub live chapter: Chapter? = @chapters.get(@position)
 pub live is_at_end = @position == @chapters.size - 1
 
 pub fn start(summit: Summit) {
-  @chapters = story.tell(summit)
+  @chapters = reveal_words.tell(summit)
   show(0)
   @is_playing = true
 }

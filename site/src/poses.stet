@@ -1,8 +1,9 @@
 // Where things are in each form of the picture, and in between.
 //
 // A card, a road and a tile of the grid are all ribbons. A card is just a very short and wide one.
-import ./blend { Blend, Form }
+import ./blend { Blend }
 import ./deal { Deal }
+import ./form { Form }
 import ./geometry { Point, center, path_steps, point }
 import ./grid { Line, Square, lines }
 

@@ -1,6 +1,6 @@
 // The debrief that's open on the page.
-import ./blend { Form }
 import ./debrief { Debrief }
+import ./form { Form }
 import ./rival { Rank }
 import ./summit { Summit }
 

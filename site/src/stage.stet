@@ -1,6 +1,7 @@
 // The picture of the game, which turns from one form into another whenever `form` changes.
-import ./blend { Blend, Form }
+import ./blend { Blend }
 import ./card_table { Cards, Leather }
+import ./form { Form }
 import ./geometry { picture_size, svg_path }
 import ./grid { Square, squares }
 import ./poses

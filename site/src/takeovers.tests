@@ -169,7 +169,7 @@ test "the reveal doesn't name a rival who only heard the last move" {
   var told = ""
   for chapter in 1..=5 {
     turn_to_chapter(tab, chapter)
-    told += tab.texts(css(".narration, [role=tab]")).join(" ")
+    told += tab.texts(css(".reveal-panel, [role=tab]")).join(" ")
   }
 
   expect told.contains("the Consul") and not told.contains("Attaché")

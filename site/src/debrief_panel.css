@@ -1,7 +1,7 @@
 /* The sizes that depend on the screen are in layouts.css. */
 
 /* Back and Next are beside the heading, where a longer verdict doesn't move them. */
-.debriefing { display: grid; grid-template: auto 1fr / 1fr auto; gap: var(--words-gap) 0.4rem; min-height: var(--words-height); }
+.debrief-panel { display: grid; grid-template: auto 1fr / 1fr auto; gap: var(--words-gap) 0.4rem; min-height: var(--words-height); }
 .verdict { grid-area: 1 / 1 / -1 / -1; display: grid; grid-template: subgrid / subgrid; }
 .verdict h2 { align-self: center; }
 .verdict :global(.aside) { grid-column: 1 / -1; align-self: start; }

@@ -1,5 +1,5 @@
-import ./blend { Form }
 import ./deal { Deal, Number }
+import ./form { Form }
 import ./grid { Side }
 import ./sample_games {
   Turn, against_the_consul, between_friends, draw_by_a_missed_win, named_in, play_out, usual_loss,

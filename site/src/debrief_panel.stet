@@ -1,19 +1,19 @@
 // The words and the controls that go with a debrief.
-import ./commentary
 import ./debrief { Debrief }
+import ./debrief_words
 import ./interpreter { Aside }
 import ./review
 import ./rival { Rank }
 
-pub view Debriefing(debrief: Debrief, on.try_again) {
+pub view DebriefPanel(debrief: Debrief, on.try_again) {
   live is_offered = debrief.summit.was_made_by_a_person(debrief.move)
   live is_refused =
     @is_offered and not debrief.summit.can_try_again(debrief.move, debrief.next_opponent)
 
-  <div class="debriefing">
+  <div class="debrief-panel">
     <div class="verdict" aria-live="polite">
-      <h2>{commentary.title(debrief)}</h2>
-      <Aside words={commentary.remarks(debrief)} cue={debrief.move}/>
+      <h2>{debrief_words.title(debrief)}</h2>
+      <Aside words={debrief_words.remarks(debrief)} cue={debrief.move}/>
     </div>
     // At either end they're only marked as disabled, so that they keep the focus.
     <div class="row steps">

@@ -1,4 +1,4 @@
-.narration { display: grid; align-content: start; gap: var(--words-gap); min-height: var(--words-height); }
+.reveal-panel { display: grid; align-content: start; gap: var(--words-gap); min-height: var(--words-height); }
 
 .short-title { display: none; }
 

@@ -1,13 +1,13 @@
-// The words and the controls that go with the story's animation.
+// The words and the controls that go with the reveal's animation.
 import icons { Icon }
 import widgets/tabs
 
 import ./interpreter { Aside }
 import ./playback
-import ./story { Chapter }
+import ./reveal_words { Chapter }
 
-pub view Narration(chapter: Chapter, on.go_over) {
-  <div class="narration" aria-live="polite">
+pub view RevealPanel(chapter: Chapter, on.go_over) {
+  <div class="reveal-panel" aria-live="polite">
     <h2>{chapter.title}</h2>
     <Aside words={chapter.text} cue={playback.position}/>
   </div>

@@ -1,5 +1,5 @@
-// The interpreter's account of a finished summit, which shows one threat in all three forms.
-import ./blend { Form, form_of }
+// What the interpreter says in the reveal, and what each chapter shows: one threat in three forms.
+import ./form { Form, form_of }
 import ./scene { Scene, scene_of }
 import ./summit { Board, Summit }
 import ./turning_point { Threat, TurningPoint }
