@@ -81,7 +81,8 @@ on eight screens, in layouts.tests. The New summit dialog has its own edges, in 
 /* Beside the board, the notes have the rest of the screen, and scroll rather than outgrow it. */
 .notes { grid-area: notes; display: flex; flex-direction: column; gap: 1rem; min-height: 16rem; contain: size; }
 
-/* Stacked, for the upright layout and the tall tablet. It ends where sideways begins. */
+/* Stacked, for the upright layout and the tall tablet. It ends where sideways begins.
+   src/layouts.stet finds this query by the first word of this comment. */
 @media (width < 600px), (width < 700px) and (height > 500px), (width <= 800px) and (height > 680px) {
   .summit {
     /* The board leaves enough of the height for the words and controls, at their longest. */

@@ -1,5 +1,4 @@
 import icons { Icon }
-import page
 import widgets/tabs
 
 import ./debrief_panel { DebriefPanel }
@@ -40,26 +39,6 @@ view Page() {
     session.begin(terms.opponent, terms.opener)
   }
 
-  // On a phone, the minutes are a long way below the verdict.
-  fn go_to_move(move: Int) {
-    if review.current is none { return }
-    review.turn_to(move)
-    Window.scroll("html", 0, 0)
-  }
-
-  // Trying again changes the number of moves, just as making one does.
-  task return_to_newest_move {
-    restart on session.current.game.moves.size
-
-    await next_draw()
-    Window.scroll("minutes", 0, 0)
-
-    // Where they're stacked under the board, the minutes scroll with the page instead.
-    board = page.rect(".stage") else return
-    minutes = page.rect("#minutes") else return
-    if minutes.x < board.x + board.width and minutes.y < 0.0 { Window.scroll_to("table") }
-  }
-
   <main class="summit">
     <header class="masthead">
       <h1>"Lost in " <em>"Polite"</em> " Translation"</h1>
@@ -90,7 +69,7 @@ view Page() {
       if playback.chapter is none and review.current is none {
         <Aside words={wording.aside(session.current)} cue={session.current.game.moves.size}/>
       }
-      <Minutes summit={session.current} debrief={review.current} on.choose={go_to_move(value)}/>
+      <Minutes summit={session.current} debrief={review.current} on.choose={review.turn_to(value)}/>
     </div>
     if @is_inviting {
       <Invitation

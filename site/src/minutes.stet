@@ -1,10 +1,32 @@
 // The interpreter's minutes of every move as it was said and as it was heard.
+import page
+
 import ./debrief { Debrief }
+import ./layouts
 import ./summit { Board, Summit }
 import ./wording
 
 // During a debrief, each move can be chosen, and the gaffes are marked.
 pub view Minutes(summit: Summit, debrief: Debrief?, on.choose: Int) {
+  // On a phone, the minutes are a long way below the verdict.
+  fn go_to_move(move: Int) {
+    if debrief is none { return }
+    on.choose(move)
+    Window.scroll("html", 0, 0)
+  }
+
+  // Trying again changes the number of moves, just as making one does.
+  task return_to_newest_move {
+    restart on summit.game.moves.size
+
+    await next_draw()
+    Window.scroll("minutes", 0, 0)
+
+    // Stacked, the minutes scroll with the page instead. The newest is just under the table.
+    if not layouts.is_stacked() { return }
+    if page.rect("#minutes") is some(minutes) and minutes.y < 0.0 { Window.scroll_to("table") }
+  }
+
   <section class="minutes" aria-label="The interpreter's minutes">
     if summit.game.moves.is_empty() {
       <p class="blank">
@@ -13,7 +35,7 @@ pub view Minutes(summit: Summit, debrief: Debrief?, on.choose: Int) {
     }
     <ol id="minutes" aria-live={if debrief is none { "polite" } else { "off" }} reversed>
       for move in reverse 0..summit.game.moves.size {
-        <Entry summit={summit} move={move} debrief={debrief} on.choose={on.choose(move)}/>
+        <Entry summit={summit} move={move} debrief={debrief} on.choose={go_to_move(move)}/>
       }
     </ol>
   </section>
