@@ -2,41 +2,22 @@ import icons { Icon }
 import widgets/tabs
 
 import ./debrief_panel { DebriefPanel }
-import ./form { Form, form_of }
+import ./form { Form }
 import ./interpreter { Aside }
 import ./invitation { Invitation, Terms }
 import ./minutes { Minutes }
-import ./playback
+import ./mode
 import ./reveal_panel { ChapterTabs, RevealPanel }
-import ./review
 import ./session
 import ./stage { Stage }
 import ./wording
-
-// The story and the debrief borrow the table's stage, so each picks up from whatever was showing.
-live scene = playback.chapter?.scene else review.current?.scene() else session.picture
-live form = playback.chapter?.form else review.current?.form else form_of(session.current.showing)
-
-fn go_over() {
-  review.start(session.current, @form)
-  playback.close()
-}
-
-fn try_again() {
-  debrief = review.current else return
-  session.try_again_from(debrief.move, debrief.next_opponent)
-  review.close()
-}
 
 view Page() {
   var is_inviting = false
 
   fn begin(terms: Terms) {
     @is_inviting = false
-    playback.close()
-    if review.current?.form.board() is some(board) { session.show(board) }
-    review.close()
-    session.begin(terms.opponent, terms.opener)
+    mode.begin_summit(terms.opponent, terms.opener)
   }
 
   <main class="summit">
@@ -53,23 +34,25 @@ view Page() {
     </header>
     // It takes the focus from a button that goes away, so that Tab carries on to the board.
     <section class="briefing" tabindex="-1">
-      if playback.chapter is some(chapter) {
-        <RevealPanel chapter={chapter} on.go_over={go_over()}/>
-      } else if review.current is some(debrief) {
-        <DebriefPanel debrief={debrief} on.try_again={try_again()}/>
-      } else {
-        <Status/>
+      match mode.current {
+        :playing => <Status/>
+        :revealing(shown) => <RevealPanel shown={shown}/>
+        :debriefing(shown) => <DebriefPanel debrief={shown}/>
       }
     </section>
     <div id="table" class="table">
-      if playback.chapter is none { <BoardTabs/> } else { <ChapterTabs/> }
+      if mode.current is :revealing(shown) { <ChapterTabs shown={shown}/> } else { <BoardTabs/> }
       <tabs.Panel id="boards"><Table/></tabs.Panel>
     </div>
     <div class="notes">
-      if playback.chapter is none and review.current is none {
+      if mode.current is :playing {
         <Aside words={wording.aside(session.current)} cue={session.current.game.moves.size}/>
       }
-      <Minutes summit={session.current} debrief={review.current} on.choose={review.turn_to(value)}/>
+      <Minutes
+        summit={session.current}
+        debrief={mode.open_debrief}
+        on.choose={mode.turn_to_move(value)}
+      />
     </div>
     if @is_inviting {
       <Invitation
@@ -88,32 +71,23 @@ view Status() {
   </div>
   if session.current.game.is_over() {
     <div class="row">
-      <button class="primary" autofocus on.click={playback.start(session.current)}>
+      <button class="primary" autofocus on.click={mode.start_reveal()}>
         <Icon name={icons.eye}/>"Reveal what happened"
       </button>
-      <button on.click={go_over()}>"Go over the game"</button>
+      <button on.click={mode.start_debrief()}>"Go over the game"</button>
     </div>
   }
 }
 
 view BoardTabs() {
-  live has_grid = review.current is not none and playback.has_shown_grid
-  live forms = Form.all.filter(it => it != :grid or @has_grid)
-
-  fn show(chosen: Form) {
-    if review.current is not none {
-      review.show(chosen)
-    } else if chosen.board() is some(board) {
-      session.show(board)
-    }
-  }
+  live forms = Form.all.filter(it => it != :grid or mode.offers_grid)
 
   <tabs.Tabs
     id="boards"
     aria-label="Your board"
     items={@forms}
-    selected={@form}
-    on.select={show(value)}
+    selected={mode.form}
+    on.select={mode.show(value)}
   >
     view label(each) {
       match each {
@@ -128,9 +102,9 @@ view BoardTabs() {
 view Table() {
   <Stage
     key={session.current.deal.number}
-    scene={@scene}
-    form={@form}
-    change_time={if playback.chapter is none { 1200ms } else { 2600ms }}
+    scene={mode.scene}
+    form={mode.form}
+    change_time={if mode.current is :revealing(_) { 2600ms } else { 1200ms }}
     on.pick={session.pick(value)}
   />
 }

@@ -2,10 +2,10 @@
 import ./debrief { Debrief }
 import ./debrief_words
 import ./interpreter { Aside }
-import ./review
+import ./mode
 import ./rival { Rank }
 
-pub view DebriefPanel(debrief: Debrief, on.try_again) {
+pub view DebriefPanel(debrief: Debrief) {
   live is_offered = debrief.summit.was_made_by_a_person(debrief.move)
   live is_refused =
     @is_offered and not debrief.summit.can_try_again(debrief.move, debrief.next_opponent)
@@ -20,7 +20,7 @@ pub view DebriefPanel(debrief: Debrief, on.try_again) {
       <button
         class="small"
         aria-disabled={not debrief.has_move(debrief.move - 1)}
-        on.click={review.turn_to(debrief.move - 1)}
+        on.click={mode.turn_to_move(debrief.move - 1)}
       >
         "Back"
       </button>
@@ -28,7 +28,7 @@ pub view DebriefPanel(debrief: Debrief, on.try_again) {
         class="small"
         autofocus
         aria-disabled={not debrief.has_move(debrief.move + 1)}
-        on.click={review.turn_to(debrief.move + 1)}
+        on.click={mode.turn_to_move(debrief.move + 1)}
       >
         "Next"
       </button>
@@ -36,16 +36,16 @@ pub view DebriefPanel(debrief: Debrief, on.try_again) {
   </div>
   <div class="row ways-out">
     if @is_offered {
-      <button class="primary" disabled={@is_refused} on.click={on.try_again()}>
+      <button class="primary" disabled={@is_refused} on.click={mode.try_again()}>
         "Try again from here"
       </button>
       if debrief.next_opponent is :computer(chosen) {
-        <select aria-label="Rival" value={chosen} on.change={review.choose_rival(value)}>
+        <select aria-label="Rival" value={chosen} on.change={mode.choose_rival(value)}>
           for rank in Rank.all { <option value={rank.name}>{rank.title}</option> }
         </select>
       }
     }
-    <button class="ghost end" on.click={review.close()}>"Back to the table"</button>
+    <button class="ghost end" on.click={mode.return_to_table()}>"Back to the table"</button>
   </div>
   if @is_refused {
     <p class="refusal" role="alert">"You have a sure win here, so the Ambassador declines."</p>

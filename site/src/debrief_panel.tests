@@ -1,3 +1,4 @@
+// The debrief on the page. What it says in each kind of game is in debrief_words.tests.
 import test_tabs { BrowserTab, css, wait }
 
 import ./helpers {

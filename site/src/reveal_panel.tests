@@ -1,3 +1,4 @@
+// The reveal on the page. What it says in each kind of game is in reveal_words.tests.
 import test_tabs { css, wait }
 
 import ./blend { Blend }
