@@ -17,12 +17,12 @@ the words and the minutes, so that the board can have the whole height.
 
 Each edge is a round number near the size where something stops fitting.
 
-  Width   500  No upright phone is wider, and large words would wrap too often on one.
+  Width   500  Ordinary upright phones are narrower, and large words wrap too often on them.
           600  Anything narrower hasn't the room for two columns, even with small words.
           700  From here, half the width holds a board of 350, and leaves 320 for the words.
           800  Side by side, the words' column is down to about 250 here.
          1000  Above this, that column is about as wide as a phone, so large words wrap less.
-  Height  500  No sideways phone is taller. Side by side, the board and its tabs need 488.
+  Height  500  Side by side, the board and its tabs need 488, which sideways phones haven't got.
           680  Stacked, the board needs 636. Up to here, it's about as large sideways.
           700  Up to here, an upright phone can't spare the two lines of the tagline.
           780  In the narrowest column, the longest verdict needs about 770 in large words.
